@@ -1,0 +1,15 @@
+# Notes
+
+## Open questions
+- **Which keys count when keys are regrouped?** A group may hold endlessly many keys that have the default, and they can't all be merged. So `regroup` merges the exceptions, and any other keys that the caller lists. A group with neither has the default.
+- **What happens to an exception that equals a new default?** It can't stay stored, so it becomes an ordinary key, and follows the default from then on. Changing the default back doesn't restore it.
+- **What if a key type has so few values that a list can name them all?** The package can't list the values of an arbitrary type. So questions about a whole set, and `==`, take it that there's always a key that nobody has named. For a type such as the days of the week, the caller gets exact answers by naming all the keys to `within`.
+
+## Rules that must always hold
+1. No stored exception ever equals the default.
+2. Looking up a key in a combined map gives the same answer as looking it up in both and combining, even for keys that neither mentions.
+3. Complementing a set twice returns the original.
+4. A key has the value that I last gave it, and changing it changes no other key. Changing the default changes only the keys that had the default.
+5. When I ask which keys pass a test, I get every key that passes and no other.
+6. A set operation gets every key right, even keys that neither set mentions.
+7. Regrouping counts each exception once, in its own group.
