@@ -80,3 +80,58 @@ pub fn DefaultMap.set_default(edit self, take default: V) {
   @exceptions.retain((_, value) => value != default)
   @default = default
 }
+
+// Returns the map in which each key has what `change` makes of its value here. `change` is called
+// once for the default, and once for each exception.
+pub fn DefaultMap.map_values<K, V, R: Equal + Owned + Copy, E>(
+  self,
+  change: fn(V) -> R fails E,
+) -> DefaultMap<K, R> fails E {
+  claim if succeeds { result.default == change(@default) }
+  claim if succeeds {
+    every key: K { result.get(key) == change(@get(key)) }
+  }
+
+  var changed = DefaultMap<K, R>.new(change(@default))
+  for key, value in @exceptions { changed.set(key, change(value)) }
+  changed
+}
+
+// Returns the map in which each key has what `merge` makes of its values in the two maps. `merge`
+// is called once for the defaults, and once for each key that's an exception in either map.
+pub fn DefaultMap.combine<K, V, W: Equal + Owned + Copy, R: Equal + Owned + Copy, E>(
+  self,
+  other: DefaultMap<K, W>,
+  merge: fn(V, W) -> R fails E,
+) -> DefaultMap<K, R> fails E {
+  claim if succeeds { result.default == merge(@default, other.default) }
+  claim if succeeds {
+    every key: K { result.get(key) == merge(@get(key), other.get(key)) }
+  }
+
+  var combined = DefaultMap<K, R>.new(merge(@default, other.default))
+  for key, value in @exceptions {
+    invariant every done: K {
+      combined.get(done)
+        == if @exceptions.has(done) and not _rest.has(done) {
+          merge(@get(done), other.get(done))
+        } else {
+          combined.default
+        }
+    }
+
+    combined.set(key, merge(value, other.get(key)))
+  }
+
+  for key, value in other.exceptions {
+    invariant every done: K {
+      if @exceptions.has(done) or not _rest.has(done) {
+        combined.get(done) == merge(@get(done), other.get(done))
+      }
+    }
+
+    if not @exceptions.has(key) { combined.set(key, merge(@default, value)) }
+  }
+
+  combined
+}

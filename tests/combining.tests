@@ -1,0 +1,43 @@
+import defaultmap { DefaultMap }
+
+fn fees() -> DefaultMap<Text, Int> { DefaultMap.of(5, [("ann", 0), ("bob", 9)]) }
+
+test "combining covers keys in both maps, in one and in neither" {
+  discounts = DefaultMap<Text, Int>.of(1, [("bob", 2), ("cy", 3)])
+  net = fees().combine(discounts, (fee, discount) => fee - discount)
+  expect net == DefaultMap.of(4, [("ann", -1), ("bob", 7), ("cy", 2)])
+}
+
+test "exceptions that cancel out aren't stored" {
+  expect fees().combine(fees(), (a, b) => a - b).exceptions.is_empty()
+}
+
+test "the two maps and their combination can all hold different types" {
+  currencies = DefaultMap<Text, Char>.of('$', [("bob", '€')])
+  labels = fees().combine(currencies, (fee, currency) => "{currency}{fee}")
+  expect labels == DefaultMap<Text, Text>.of("$5", [("ann", "$0"), ("bob", "€9")])
+}
+
+test "merge is called once for the defaults and once for each key that's mentioned" {
+  var calls = 0
+  _ = fees().combine(DefaultMap<Text, Int>.of(1, [("bob", 2), ("cy", 3)]), (_, _) => {
+    calls += 1
+    0
+  })
+
+  expect calls == 4
+}
+
+test "mapping values drops those that become the new default" {
+  is_free = fees().map_values(fee => fee == 0)
+  expect not is_free.default and is_free.exceptions.keys() == ["ann"]
+}
+
+data DivisionByZero {}
+
+fn divide(a: Int, b: Int) -> Int { a.checked_div(b) else fail DivisionByZero {} }
+
+test "the caller's failure is passed on" {
+  expect fees().map_values(fee => divide(90, fee)) fails DivisionByZero {}
+  expect fees().combine(fees(), divide) fails DivisionByZero {}
+}
