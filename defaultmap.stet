@@ -2,6 +2,11 @@
 
 pub module
 
+import ./key_set
+
+// A set that's either finite, or everything except a few keys.
+pub type KeySet<K: Key + Owned + Copy> = key_set.KeySet<K>
+
 // A value for every key, stored as one default and the keys that differ from it. The order of the
 // exceptions means nothing.
 pub type DefaultMap<K: Key + Owned + Copy, V: Equal + Owned + Copy> {

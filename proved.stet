@@ -2,7 +2,7 @@
 //
 // A method that takes a function is proved for the functions that it's given here. Each of these
 // looks its answer up in an arbitrary table, so it stands for any rule that a caller could write.
-import ./defaultmap { DefaultMap }
+import ./defaultmap { DefaultMap, KeySet }
 
 pub type Amounts = DefaultMap<Int, Int>
 pub type PairTable = DefaultMap<(Int, Int), Int>
@@ -23,4 +23,8 @@ pub fn combine_by_any_rule(left: Amounts, right: Amounts, rule: PairTable) -> Am
   claim every key: Int { result.get(key) == rule.get((left.get(key), right.get(key))) }
 
   left.combine(right, (a, b) => rule.get((a, b)))
+}
+
+pub proof fn complementing_twice_returns_the_original(set: KeySet<Int>) {
+  claim set.complement().complement() == set
 }

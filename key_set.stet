@@ -1,0 +1,109 @@
+// Sets that are either finite, or everything except a few keys.
+
+// Each case holds a finite list, so match on a KeySet to loop over or count what's in it, or what's
+// left out.
+pub type KeySet<K: Key + Owned + Copy> = only(Set<K>) | all_except(Set<K>)
+
+pub fn KeySet.empty() -> KeySet<K> {
+  claim every key: K { not result.has(key) }
+
+  :only(Set())
+}
+
+pub fn KeySet.everything() -> KeySet<K> {
+  claim every key: K { result.has(key) }
+
+  :all_except(Set())
+}
+
+// Returns the set of just these keys.
+pub fn KeySet.of(keys: [K]) -> KeySet<K> {
+  claim every key: K { result.has(key) == keys.has(key) }
+
+  :only(Set.of(keys))
+}
+
+// Returns the set of every key but these.
+pub fn KeySet.everything_except(keys: [K]) -> KeySet<K> {
+  claim every key: K { result.has(key) == not keys.has(key) }
+
+  :all_except(Set.of(keys))
+}
+
+pub fn KeySet.has(self, key: read K) -> Bool {
+  match self {
+    :only(members) => members.has(key)
+    :all_except(missing) => not missing.has(key)
+  }
+}
+
+pub fn KeySet.add(edit self, key: read K) {
+  claim every other: K { @has(other) == (other == key or (old self).has(other)) }
+
+  match edit self {
+    :only(members) => members.add(key)
+    :all_except(missing) => missing.swap_remove(key)
+  }
+}
+
+pub fn KeySet.remove(edit self, key: read K) {
+  claim every other: K { @has(other) == (other != key and (old self).has(other)) }
+
+  match edit self {
+    :only(members) => members.swap_remove(key)
+    :all_except(missing) => missing.add(key)
+  }
+}
+
+// Returns the keys that aren't in this set.
+pub fn KeySet.complement(self) -> KeySet<K> {
+  claim every key: K { result.has(key) == not @has(key) }
+
+  match self {
+    :only(members) => :all_except(members)
+    :all_except(missing) => :only(missing)
+  }
+}
+
+// Returns the keys that are in either set.
+pub fn KeySet.union(self, other: KeySet<K>) -> KeySet<K> {
+  claim every key: K { result.has(key) == (@has(key) or other.has(key)) }
+
+  match (self, other) {
+    (:only(a), :only(b)) => :only(a.union(b))
+    (:only(a), :all_except(b)) => :all_except(b.difference(a))
+    (:all_except(a), :only(b)) => :all_except(a.difference(b))
+    (:all_except(a), :all_except(b)) => :all_except(a.intersection(b))
+  }
+}
+
+// Returns the keys that are in both sets.
+pub fn KeySet.intersection(self, other: KeySet<K>) -> KeySet<K> {
+  claim every key: K { result.has(key) == (@has(key) and other.has(key)) }
+
+  match (self, other) {
+    (:only(a), :only(b)) => :only(a.intersection(b))
+    (:only(a), :all_except(b)) => :only(a.difference(b))
+    (:all_except(a), :only(b)) => :only(b.difference(a))
+    (:all_except(a), :all_except(b)) => :all_except(a.union(b))
+  }
+}
+
+// Returns the keys that are in this set, and not in the other.
+pub fn KeySet.difference(self, other: KeySet<K>) -> KeySet<K> {
+  claim every key: K { result.has(key) == (@has(key) and not other.has(key)) }
+
+  match (self, other) {
+    (:only(a), :only(b)) => :only(a.difference(b))
+    (:only(a), :all_except(b)) => :only(a.intersection(b))
+    (:all_except(a), :only(b)) => :all_except(a.union(b))
+    (:all_except(a), :all_except(b)) => :only(b.difference(a))
+  }
+}
+
+// Returns the keys that are in exactly one of the sets.
+pub fn KeySet.symmetric_difference(self, other: KeySet<K>) -> KeySet<K> {
+  claim every key: K { result.has(key) == (@has(key) != other.has(key)) }
+
+  @difference(other).union(other.difference(self))
+}

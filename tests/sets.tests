@@ -1,0 +1,52 @@
+import defaultmap { KeySet }
+
+// The sets mention only the first three, so the last stands for all the keys that nobody mentions.
+const keys = [0, 1, 2, 3]
+
+// Returns one of the 16 sets over `keys`. Bit k says whether it has key k.
+fn set_from(bits: u8) -> KeySet<Int> {
+  if has_bit(bits, 3) {
+    KeySet.everything_except(keys.filter(key => not has_bit(bits, key)))
+  } else {
+    KeySet.of(keys.filter(key => has_bit(bits, key)))
+  }
+}
+
+fn has_bit(bits: u8, key: Int) -> Bool { ((bits >> key) & 1) == 1 }
+
+test "every operation on two small sets agrees with the same one on bits" {
+  a = u8(each(0..16))
+  b = u8(each(0..16))
+  expect set_from(a).union(set_from(b)) == set_from(a | b)
+  expect set_from(a).intersection(set_from(b)) == set_from(a & b)
+  expect set_from(a).difference(set_from(b)) == set_from(a & ~b)
+  expect set_from(a).symmetric_difference(set_from(b)) == set_from(a ^ b)
+  expect (set_from(a) == set_from(b)) == (a == b)
+}
+
+test "a complement has just the other keys, and a second one undoes it" {
+  bits = u8(each(0..16))
+  set = set_from(bits)
+  expect keys.all(key => set.has(key) == has_bit(bits, key))
+  expect set.complement() == set_from(~bits)
+  expect set.complement().complement() == set
+}
+
+test "adding or removing a key changes only that key" {
+  bits = u8(each(0..16))
+  key = each(0..3)
+  var set = set_from(bits)
+  set.add(key)
+  expect set == set_from(bits | (1 << key))
+  set.remove(key)
+  expect set == set_from(bits & ~(1 << key))
+}
+
+test "the order of a list and its repeats make no difference" {
+  expect KeySet<Text>.of(["b", "a", "b"]) == KeySet<Text>.of(["a", "b"])
+}
+
+test "everything is the complement of nothing" {
+  expect KeySet<Text>.everything().has("") and not KeySet<Text>.empty().has("")
+  expect KeySet<Text>.empty().complement() == KeySet<Text>.everything()
+}
