@@ -107,3 +107,59 @@ pub fn KeySet.symmetric_difference(self, other: KeySet<K>) -> KeySet<K> {
 
   @difference(other).union(other.difference(self))
 }
+
+// Returns those of the listed keys that are in this set. The result is always finite.
+pub fn KeySet.within(self, keys: [K]) -> KeySet<K> {
+  claim result is :only(_)
+  claim every key: K { result.has(key) == (@has(key) and keys.has(key)) }
+
+  KeySet.of(keys).intersection(self)
+}
+
+// The next four questions, and ==, assume that there's always a key that no set lists. A true is
+// always right. If K has so few values that they could all be listed, a false may not be, so first
+// narrow the sets with `within`.
+
+pub fn KeySet.is_empty(self) -> Bool {
+  claim if result {
+    every key: K { not @has(key) }
+  }
+
+  self is :only(members) and members.is_empty()
+}
+
+pub fn KeySet.is_everything(self) -> Bool {
+  claim if result {
+    every key: K { @has(key) }
+  }
+
+  self is :all_except(missing) and missing.is_empty()
+}
+
+// Whether the other set has every key that this one has.
+pub fn KeySet.is_subset_of(self, other: KeySet<K>) -> Bool {
+  claim if result {
+    every key: K { not @has(key) or other.has(key) }
+  }
+
+  match (self, other) {
+    (:only(a), :only(b)) => b.has_all(a)
+    (:only(a), :all_except(b)) => not a.has_any(b)
+    (:all_except(_), :only(_)) => false
+    (:all_except(a), :all_except(b)) => a.has_all(b)
+  }
+}
+
+// Whether the sets have no key in common.
+pub fn KeySet.is_disjoint_from(self, other: KeySet<K>) -> Bool {
+  claim if result {
+    every key: K { not (@has(key) and other.has(key)) }
+  }
+
+  match (self, other) {
+    (:only(a), :only(b)) => not a.has_any(b)
+    (:only(a), :all_except(b)) => b.has_all(a)
+    (:all_except(a), :only(b)) => a.has_all(b)
+    (:all_except(_), :all_except(_)) => false
+  }
+}

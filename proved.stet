@@ -28,3 +28,20 @@ pub fn combine_by_any_rule(left: Amounts, right: Amounts, rule: PairTable) -> Am
 pub proof fn complementing_twice_returns_the_original(set: KeySet<Int>) {
   claim set.complement().complement() == set
 }
+
+// Whether a set's list names a key, as a member or as one that's left out.
+spec fn lists(set: KeySet<Int>, key: Int) -> Bool {
+  match set {
+    :only(keys) | :all_except(keys) => keys.has(key)
+  }
+}
+
+// One key that neither set lists is enough to make a "no" as reliable as a "yes".
+pub proof fn answers_are_exact_given_a_spare_key(a: KeySet<Int>, b: KeySet<Int>, spare: Int) {
+  require not lists(a, spare) and not lists(b, spare)
+
+  claim a.is_empty() == every key: Int { not a.has(key) }
+  claim a.is_everything() == every key: Int { a.has(key) }
+  claim a.is_subset_of(b) == every key: Int { not a.has(key) or b.has(key) }
+  claim a.is_disjoint_from(b) == every key: Int { not (a.has(key) and b.has(key)) }
+}

@@ -50,3 +50,30 @@ test "everything is the complement of nothing" {
   expect KeySet<Text>.everything().has("") and not KeySet<Text>.empty().has("")
   expect KeySet<Text>.empty().complement() == KeySet<Text>.everything()
 }
+
+test "every question about two small sets agrees with the same one about bits" {
+  a = u8(each(0..16))
+  b = u8(each(0..16))
+  expect set_from(a).is_empty() == (a == 0)
+  expect set_from(a).is_everything() == (a == 15)
+  expect set_from(a).is_subset_of(set_from(b)) == ((a & ~b) == 0)
+  expect set_from(a).is_disjoint_from(set_from(b)) == ((a & b) == 0)
+}
+
+test "within keeps the listed keys that are members" {
+  expect KeySet.everything_except([1, 9]).within([1, 2, 2, 3]) == KeySet.of([2, 3])
+  expect KeySet.of([1, 9]).within([1, 2]) == KeySet.of([1])
+  expect KeySet<Int>.everything().within([]).is_empty()
+}
+
+type Light = red | amber | green
+
+test "within makes the answers exact when every key of a small type is listed" {
+  nothing = KeySet.everything_except(Light.all)
+  expect not nothing.is_empty() and nothing.within(Light.all).is_empty()
+
+  go = KeySet.everything_except([Light.red, Light.amber]).within(Light.all)
+  expect go.is_subset_of(KeySet.of([Light.green]))
+  expect go.is_disjoint_from(KeySet.everything_except([Light.green]))
+  expect KeySet.of(Light.all).complement().within(Light.all).is_empty()
+}
