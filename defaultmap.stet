@@ -140,3 +140,39 @@ pub fn DefaultMap.combine<K, V, W: Equal + Owned + Copy, R: Equal + Owned + Copy
 
   combined
 }
+
+// Returns the keys whose values pass a test. The set is finite unless the default passes.
+pub fn DefaultMap.keys_where<K, V, E>(self, passes: fn(V) -> Bool fails E) -> KeySet<K> fails E {
+  claim if succeeds {
+    every key: K { result.has(key) == passes(@get(key)) }
+  }
+
+  claim if succeeds { (result is :all_except(_)) == passes(@default) }
+
+  default_passes = passes(@default)
+  var unlike_default = Set<K>()
+  for key, value in @exceptions {
+    if passes(value) != default_passes { unlike_default.add(key) }
+  }
+
+  if default_passes { :all_except(unlike_default) } else { :only(unlike_default) }
+}
+
+// Gives a value to every key in a set, and leaves the other keys' values alone. If the set is
+// everything except a few keys, that value becomes the default.
+pub fn DefaultMap.set_all(edit self, keys: KeySet<K>, take value: V) {
+  claim every key: K {
+    @get(key) == if keys.has(key) { old value } else { (old self).get(key) }
+  }
+
+  claim @default == if keys is :all_except(_) { old value } else { old @default }
+
+  match keys {
+    :only(members) => for key in members { @set(key, value) }
+    :all_except(spared) => {
+      var replacement = DefaultMap<K, V>.new(value)
+      for key in spared { replacement.set(key, @get(key)) }
+      self = replacement
+    }
+  }
+}

@@ -25,6 +25,12 @@ pub fn combine_by_any_rule(left: Amounts, right: Amounts, rule: PairTable) -> Am
   left.combine(right, (a, b) => rule.get((a, b)))
 }
 
+pub fn select_by_any_test(map: Amounts, passing: KeySet<Int>) -> KeySet<Int> {
+  claim every key: Int { result.has(key) == passing.has(map.get(key)) }
+
+  map.keys_where(value => passing.has(value))
+}
+
 pub proof fn complementing_twice_returns_the_original(set: KeySet<Int>) {
   claim set.complement().complement() == set
 }
