@@ -176,3 +176,43 @@ pub fn DefaultMap.set_all(edit self, keys: KeySet<K>, take value: V) {
     }
   }
 }
+
+// Returns a map from groups to the merged values of their keys. The keys that count are the
+// exceptions and those in `including`, once each, and a group that has none of them gets the
+// default. So unless merging in the default changes nothing, as with 0 in a sum, include every key
+// that should count.
+//
+// Values are merged in no particular order, so use a merge for which that doesn't matter, such as a
+// sum, a minimum or a union.
+pub fn DefaultMap.regroup<K, V, G: Key + Owned + Copy, E>(
+  self,
+  group_of: fn(K) -> G fails E,
+  merge: fn(take V, V) -> V fails E,
+  including: [K] = [],
+) -> DefaultMap<G, V> fails E {
+  claim if succeeds { result.default == @default }
+
+  // A DefaultMap would forget a running total that happened to equal the default.
+  var totals = Map<G, V>()
+  for key, value in @exceptions { merge_into(edit totals, group_of(key), value, merge) }
+  for key in Set.of(including) {
+    if not @exceptions.has(key) { merge_into(edit totals, group_of(key), @default, merge) }
+  }
+
+  DefaultMap.from_map(@default, totals)
+}
+
+// The total is moved out and back, so that a merge can grow a large one without copying it.
+fn merge_into<G: Key + Owned + Copy, V: Owned + Copy, E>(
+  edit totals: Map<G, V>,
+  take group: G,
+  value: V,
+  merge: fn(take V, V) -> V fails E,
+) fails E {
+  total = match totals.swap_remove(group) {
+    some(so_far) => merge(so_far, value)
+    none => value
+  }
+
+  totals.put(group, total)
+}
