@@ -191,28 +191,57 @@ pub fn DefaultMap.regroup<K, V, G: Key + Owned + Copy, E>(
   including: [K] = [],
 ) -> DefaultMap<G, V> fails E {
   claim if succeeds { result.default == @default }
+  claim if succeeds {
+    every group: G {
+      result.get(group) == (@merged(@counted_keys(including), group, group_of, merge) else @default)
+    }
+  }
+
+  keys = @counted_keys(including)
 
   // A DefaultMap would forget a running total that happened to equal the default.
   var totals = Map<G, V>()
-  for key, value in @exceptions { merge_into(edit totals, group_of(key), value, merge) }
-  for key in Set.of(including) {
-    if not @exceptions.has(key) { merge_into(edit totals, group_of(key), @default, merge) }
+  for at, key in keys {
+    invariant every each_group: G {
+      totals.get(each_group) == @merged(keys[..at], each_group, group_of, merge)
+    }
+
+    // The total is moved out and back, so that a merge can grow a large one without copying it.
+    group = group_of(key)
+    total = match totals.swap_remove(group) {
+      some(so_far) => merge(so_far, @get(key))
+      none => @get(key)
+    }
+
+    totals.put(group, total)
   }
 
   DefaultMap.from_map(@default, totals)
 }
 
-// The total is moved out and back, so that a merge can grow a large one without copying it.
-fn merge_into<G: Key + Owned + Copy, V: Owned + Copy, E>(
-  edit totals: Map<G, V>,
-  take group: G,
-  value: V,
-  merge: fn(take V, V) -> V fails E,
-) fails E {
-  total = match totals.swap_remove(group) {
-    some(so_far) => merge(so_far, value)
-    none => value
+// Returns the exceptions' keys and the included ones, once each.
+fn DefaultMap.counted_keys(self, including: [K]) -> List<K> {
+  claim every key: K {
+    result.has(key) == (@exceptions.has(key) or including.has(key))
   }
 
-  totals.put(group, total)
+  claim every i in 0..result.size {
+    every j in 0..i { result[i] != result[j] }
+  }
+
+  @exceptions.keys() + Set.of(including).filter(key => not @exceptions.has(key)).keys()
+}
+
+// The merged values of those of the keys that are in a group, or none if there aren't any.
+spec fn DefaultMap.merged<K, V, G: Key + Owned + Copy>(
+  self,
+  keys: [K],
+  group: G,
+  group_of: fn(K) -> G,
+  merge: fn(take V, V) -> V,
+) -> V? {
+  key = try keys.last()
+  earlier = @merged(keys[..keys.size - 1], group, group_of, merge)
+  if group_of(key) != group { return earlier }
+  if earlier is some(so_far) { merge(so_far, @get(key)) } else { @get(key) }
 }

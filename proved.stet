@@ -31,6 +31,10 @@ pub fn select_by_any_test(map: Amounts, passing: KeySet<Int>) -> KeySet<Int> {
   map.keys_where(value => passing.has(value))
 }
 
+pub fn regroup_by_any_rule(map: Amounts, groups: Amounts, rule: PairTable, keys: [Int]) -> Amounts {
+  map.regroup(key => groups.get(key), (a, b) => rule.get((a, b)), including: keys)
+}
+
 pub proof fn complementing_twice_returns_the_original(set: KeySet<Int>) {
   claim set.complement().complement() == set
 }
