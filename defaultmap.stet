@@ -37,8 +37,27 @@ pub fn DefaultMap.from_map(take default: V, take entries: Map<K, V>) -> DefaultM
 }
 
 // Like from_map, but from a list. If a key is listed more than once, its last value wins.
-pub fn DefaultMap.of(take default: V, take pairs: List<(K, V)>) -> DefaultMap<K, V> {
-  DefaultMap.from_map(default, Map.of_pairs(pairs))
+pub fn DefaultMap.of(take default: V, pairs: [(K, V)]) -> DefaultMap<K, V> {
+  claim result.default == old default
+  claim every key: K {
+    pairs.any(pair => pair.0 == key) or result.get(key) == old default
+  }
+
+  claim every at, pair in pairs {
+    result.get(pair.0) == pair.1 or any later in at + 1..pairs.size { pairs[later].0 == pair.0 }
+  }
+
+  var map = DefaultMap<K, V>.new(default)
+  for done, (key, value) in pairs {
+    invariant every at in 0..done {
+      map.get(pairs[at].0) == pairs[at].1
+        or any later in at + 1..done { pairs[later].0 == pairs[at].0 }
+    }
+
+    map.set(key, value)
+  }
+
+  map
 }
 
 // Returns a key's value. It's read-only, since an edit in place could make it equal the default.

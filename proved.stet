@@ -55,3 +55,22 @@ pub proof fn answers_are_exact_given_a_spare_key(a: KeySet<Int>, b: KeySet<Int>,
   claim a.is_subset_of(b) == every key: Int { not a.has(key) or b.has(key) }
   claim a.is_disjoint_from(b) == every key: Int { not (a.has(key) and b.has(key)) }
 }
+
+// However two maps were built, == tells them apart only if a lookup can.
+pub proof fn equal_maps_are_those_that_agree(a: Amounts, b: Amounts, spare: Int) {
+  require not a.exceptions.has(spare) and not b.exceptions.has(spare)
+
+  claim (a == b) == every key: Int { a.get(key) == b.get(key) }
+}
+
+// Nobody ends up paying more than the cap, or more than they did before.
+pub fn cap_fees(edit fees: DefaultMap<Text, Int>, cap: Int) {
+  claim every name: Text { fees.get(name) == min((old fees).get(name), cap) }
+
+  fees.set_all(fees.keys_where(fee => fee > cap), cap)
+}
+
+// Nobody who's banned gets in, even if everyone was invited.
+pub proof fn a_ban_always_holds(invited: KeySet<Text>, staff: KeySet<Text>, banned: KeySet<Text>) {
+  claim invited.union(staff).difference(banned).is_disjoint_from(banned)
+}
