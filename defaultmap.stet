@@ -19,6 +19,13 @@ pub type DefaultMap<K: Key + Owned + Copy, V: Equal + Owned + Copy> {
 // Nothing redundant is stored, so comparing the fields doesn't depend on how a map was built.
 DefaultMap is Equal
 
+// Prints as "5 except Map { 1: 9 }", or as "5 everywhere".
+pub DefaultMap<K: Key + Owned + Copy + Shown, V: Equal + Owned + Copy + Shown> is Shown {
+  fn text(self) -> Text {
+    if @exceptions.is_empty() { "{@default} everywhere" } else { "{@default} except {@exceptions}" }
+  }
+}
+
 // Returns a map in which every key has the same value.
 pub fn DefaultMap.new(take default: V) -> DefaultMap<K, V> {
   claim result.default == old default and result.exceptions.is_empty()

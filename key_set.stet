@@ -163,3 +163,13 @@ pub fn KeySet.is_disjoint_from(self, other: KeySet<K>) -> Bool {
     (:all_except(_), :all_except(_)) => false
   }
 }
+
+// Prints as "only [1, 2]" or "everything except [1, 2]".
+pub KeySet<K: Key + Owned + Copy + Shown> is Shown {
+  fn text(self) -> Text {
+    match self {
+      :only(members) => "only {members.keys()}"
+      :all_except(missing) => "everything except {missing.keys()}"
+    }
+  }
+}
