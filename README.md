@@ -1,3 +1,77 @@
 # defaultmap
 
-A Stet package for maps in which every possible key has a value, stored as one default and its exceptions.
+A Stet package for maps in which every possible key has a value. A `DefaultMap` stores one default and only the keys that differ from it. A `KeySet` is either finite, or everything except a few keys.
+
+Add it to your project with `stet add PATH local/defaultmap`, where PATH is this folder.
+
+```stet
+import local/defaultmap { DefaultMap, KeySet }
+
+fn main() {
+  fees = DefaultMap<Text, Int>.of(5, [("ann", 1), ("bob", 9)])
+  discounts = DefaultMap<Text, Int>.of(1, [("bob", 5)])
+
+  net = fees.combine(discounts, (fee, discount) => fee - discount)
+  Console.print("{net.get("zoe")}")  // 4
+  Console.print("{net}")  // 4 except Map { "ann": 0 }
+
+  paying = net.keys_where(fee => fee > 0)
+  staff = KeySet<Text>.of(["cy"])
+  match paying.difference(staff) {
+    :only(names) => Console.print("Bill {names.keys()}")
+    :all_except(names) => Console.print("Bill all but {names.keys()}")  // Bill all but ["ann", "cy"]
+  }
+}
+```
+
+demo/main.stet is a longer example. Build it with `stet build demo/main.stet -o tmp/demo`, and run `tmp/demo`.
+
+## DefaultMap<K, V>
+K is any type that can be a Map's key, and V is any type that has `==`. Both have to be copyable and own their data, so use Text and not Str.
+
+| Call | What it does |
+|-|-|
+| `new(default)`, `of(default, pairs)`, `from_map(default, map)` | Builds a map. A repeated key gets its last value. |
+| `default`, `exceptions` | Read-only fields. `exceptions` is an ordinary Map, in no particular order. |
+| `get(key)` | Returns any key's value. |
+| `set(key, value)`, `update(key, change)`, `reset(key)` | Changes one key, or puts it back to the default. |
+| `set_all(keys, value)` | Changes every key in a KeySet. If that's all but a few, the value becomes the default. |
+| `set_default(value)` | Changes every key that had the default. Exceptions that equal the new default are dropped, and follow it from then on. |
+| `map_values(change)` | Makes a map by changing every key's value. |
+| `combine(other, merge)` | Makes a map from two, key by key. All three may hold different types of value. |
+| `regroup(group_of, merge, including: keys)` | Makes a map from groups to their merged values. `including` is optional. |
+| `keys_where(test)` | Returns the KeySet of the keys whose values pass. |
+
+A call about one key takes constant time on average, and the others take time in proportion to the keys that are stored or listed. If a function that you pass fails, the call fails in the same way and leaves the map as it was. Your function is asked about the default only once on behalf of all unmentioned keys, so its answer should depend only on its arguments.
+
+## KeySet<K>
+It's a variant, `:only(Set<K>)` or `:all_except(Set<K>)`. Match on it to list or count its keys.
+
+| Call | What it does |
+|-|-|
+| `empty()`, `everything()`, `of(keys)`, `everything_except(keys)` | Builds a set. |
+| `has(key)`, `add(key)`, `remove(key)` | Tests or changes one key. |
+| `complement()`, `union(other)`, `intersection(other)`, `difference(other)`, `symmetric_difference(other)` | Returns a new set. |
+| `is_empty()`, `is_everything()`, `is_subset_of(other)`, `is_disjoint_from(other)` | Asks about a whole set. |
+| `within(keys)` | Returns the finite set of the listed keys that are members. |
+
+Maps and sets can be compared with `==`, and printed if what they hold can be.
+
+## Things to know
+- **Regrouping counts only the exceptions and the keys that you include.** A group with none of those has the default. That's right for a sum whose default is 0. To total fees whose default is 5, pass all your customers as `including`, since a key that has the default isn't stored, even if you set it.
+- **Questions about a whole set, and `==`, assume that some key is never mentioned.** A true is always right. But if a type is so small that all of its values get listed, a false may not be: `KeySet.everything_except([true, false]).is_empty()` is false. For such a type, narrow each set first, as in `set.within(Day.all).is_empty()`, and ask that of the complement in place of `is_everything()`. Two maps agree if `a.combine(b, (x, y) => x != y).keys_where(differs => differs).within(Day.all).is_empty()`. Lookups, membership and the operations that return sets need no such care.
+- **Values are compared with `==`.** So -0.0 reads back as 0.0 if that's the default, and a NaN is always stored, even if the default is NaN too.
+
+## What's proved
+- No stored exception ever equals the default.
+- Looking up any key in a combined map gives the same answer as looking it up in both and combining. `map_values` has the matching rule.
+- Complementing a set twice returns the original.
+- A new map has the values that it was given. An edit changes just the keys that it names, and a new default changes just the keys that had the old one.
+- `keys_where` returns exactly the keys that pass, and each set operation has exactly the right members.
+- Regrouping merges each exception and each included key once, into its own group.
+- A true from a question about whole sets is right. If some key is unmentioned, so is a false, and two maps are `==` just when they agree on every key.
+
+The proofs are for Int keys and values, and for calls that return. Where a call takes a function, they use one that reads an arbitrary table. proved.stet has those, and the laws that span several calls.
+
+## What's only tested
+Other types of key and value, passing on your function's failure, how often `combine` calls it, printing, `==` between different sets, and maps of a million keys. The tests also compare random runs of operations with a plain list, and try every pair of sets over three keys.
