@@ -219,7 +219,8 @@ pub fn DefaultMap.regroup<K, V, G: Key + Owned + Copy, E>(
   claim if succeeds { result.default == @default }
   claim if succeeds {
     every group: G {
-      result.get(group) == (@merged(@counted_keys(including), group, group_of, merge) else @default)
+      result.get(group)
+        == (group_total(self, @counted_keys(including), group, group_of, merge) else @default)
     }
   }
 
@@ -229,7 +230,8 @@ pub fn DefaultMap.regroup<K, V, G: Key + Owned + Copy, E>(
   var totals = Map<G, V>()
   for at, key in keys {
     invariant every each_group: G {
-      totals.get(each_group) == @merged(keys[..at], each_group, group_of, merge)
+      totals.get(each_group)
+        == group_total<K, V, G>.given(self, keys, each_group, group_of, merge).after(at).total
     }
 
     // The total is moved out and back, so that a merge can grow a large one without copying it.
@@ -258,16 +260,21 @@ fn DefaultMap.counted_keys(self, including: [K]) -> List<K> {
   @exceptions.keys() + Set.of(including).filter(key => not @exceptions.has(key)).keys()
 }
 
-// The merged values of those of the keys that are in a group, or none if there aren't any.
-spec fn DefaultMap.merged<K, V, G: Key + Owned + Copy>(
-  self,
+// The merged values of those of the keys that are in a group, or none if there aren't any. Only
+// claims use it. It isn't a spec function, since that would rule out a merge that may overflow.
+fn group_total<K: Key + Owned + Copy, V: Equal + Owned + Copy, G: Key + Owned + Copy>(
+  map: DefaultMap<K, V>,
   keys: [K],
   group: G,
   group_of: fn(K) -> G,
   merge: fn(take V, V) -> V,
 ) -> V? {
-  key = try keys.last()
-  earlier = @merged(keys[..keys.size - 1], group, group_of, merge)
-  if group_of(key) != group { return earlier }
-  if earlier is some(so_far) { merge(so_far, @get(key)) } else { @get(key) }
+  var total: V? = none
+  for key in keys {
+    if group_of(key) == group {
+      total = if total is some(so_far) { merge(so_far, map.get(key)) } else { map.get(key) }
+    }
+  }
+
+  total
 }
