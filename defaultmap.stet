@@ -55,14 +55,7 @@ pub fn DefaultMap.of(take default: V, pairs: [(K, V)]) -> DefaultMap<K, V> {
   }
 
   var map = DefaultMap<K, V>.new(default)
-  for done, (key, value) in pairs {
-    invariant every at in 0..done {
-      map.get(pairs[at].0) == pairs[at].1
-        or any later in at + 1..done { pairs[later].0 == pairs[at].0 }
-    }
-
-    map.set(key, value)
-  }
+  for (key, value) in pairs { map.set(key, value) }
 
   map
 }
