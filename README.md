@@ -71,7 +71,7 @@ Maps and sets can be compared with `==`, and printed if what they hold can be.
 - Regrouping merges each exception and each included key once, into its own group.
 - A true from a question about whole sets is right. If some key is unmentioned, so is a false, and two maps are `==` just when they agree on every key.
 
-The proofs are for Int keys and values, and for calls that return. Where a call takes a function, they use one that reads an arbitrary table. proved.stet has those, and the laws that span several calls.
+The proofs are for Int keys and values, and for calls that return. A set's members are what `has` says they are. Where a call takes a function, they use one that reads an arbitrary table. proved.stet has those, and the laws that span several calls.
 
 ## What's only tested
-Other types of key and value, passing on your function's failure, how often `combine` calls it, printing, `==` between different sets, and maps of a million keys. The tests also compare random runs of operations with a plain list, and try every pair of sets over three keys.
+Other types of key and value, `has` itself, passing on your function's failure, how often `combine` calls it, printing, `==` between different sets, and maps of a million keys. The tests also compare random runs of operations with a plain list, and try every pair of sets over three keys.
