@@ -4,6 +4,8 @@
 // looks its answer up in an arbitrary table, so it stands for any rule that a caller could write.
 import ./defaultmap { DefaultMap, KeySet }
 
+part laws/calls
+
 pub type Amounts = DefaultMap<Int, Int>
 pub type PairTable = DefaultMap<(Int, Int), Int>
 
