@@ -2,9 +2,10 @@
 //
 // A method that takes a function is proved for the functions that it's given here. Each of these
 // looks its answer up in an arbitrary table, so it stands for any rule that a caller could write.
+import cost
 import ./defaultmap { DefaultMap, KeySet }
 
-part laws/calls
+part laws/calls, laws/costs
 
 pub type Amounts = DefaultMap<Int, Int>
 pub type PairTable = DefaultMap<(Int, Int), Int>

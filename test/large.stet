@@ -1,17 +1,67 @@
-// Runs each bulk operation on a million keys, where one that took quadratic time wouldn't finish.
+// Runs the calls on a million keys, where one that did too much work for each key wouldn't finish.
 import defaultmap { DefaultMap, KeySet }
+import tasks
 
 const size = 1_000_000
 
+// Each check needs about a second at most, and would need many minutes if it took quadratic time.
+const limits = tasks.Limits { cpu: :total(30s) }
+
 fn verify(what: Str, is_right: fn() -> Bool) {
   start = Clock.monotonic()
-  if not is_right() { panic("{what} gave the wrong answer") }
+  was_right = tasks.isolated(limits: limits, () => is_right()) catch tasks.StopReport(report) {
+    panic("{what} was stopped: {report}")
+  }
+
+  if not was_right { panic("{what} gave the wrong answer") }
   Console.print("{what}: {(Clock.monotonic() - start).ms()} ms")
 }
 
 // Returns a map that has 1 for the first million multiples of `step`, and 0 elsewhere.
 fn multiples_of(step: Int) -> DefaultMap<Int, Int> {
   DefaultMap.of(0, List.filled_by(size, n => (n * step, 1)))
+}
+
+fn verify_single_keys_of_a_map() {
+  verify("set, update, get and reset", () => {
+    var map = DefaultMap<Int, Int>.new(0), total = 0
+    for key in 0..size { map.set(key, 1) }
+    for key in 0..size { map.update(key, value => value + 1) }
+
+    // Half of these keys are exceptions, and half have the default.
+    for key in 0..2 * size { total += map.get(key) }
+
+    // These are the three ways back to the default. They start from the oldest key, which would be
+    // the slowest to remove if the others were kept in order.
+    for key in 0..size {
+      match key % 3 {
+        0 => map.reset(key)
+        1 => map.set(key, 0)
+        else => map.update(key, _ => 0)
+      }
+    }
+
+    total == 2 * size and map.exceptions.is_empty()
+  })
+}
+
+// A finite set's list grows as keys are added, and its complement's grows as they're removed.
+fn verify_single_keys_of_a_set() {
+  verify("add, has and remove on a finite set", () => {
+    var set = KeySet<Int>.empty(), members = 0
+    for key in 0..size { set.add(key) }
+    for key in 0..2 * size { members += Int(set.has(key)) }
+    for key in 0..size { set.remove(key) }
+    members == size and set.is_empty()
+  })
+
+  verify("remove, has and add on everything", () => {
+    var set = KeySet<Int>.everything(), missing = 0
+    for key in 0..size { set.remove(key) }
+    for key in 0..2 * size { missing += Int(not set.has(key)) }
+    for key in 0..size { set.add(key) }
+    missing == size and set.is_everything()
+  })
 }
 
 fn verify_maps(numbers: DefaultMap<Int, Int>, evens: DefaultMap<Int, Int>) {
@@ -46,6 +96,9 @@ fn verify_sets(a: KeySet<Int>, b: KeySet<Int>) {
 }
 
 fn main() {
+  verify_single_keys_of_a_map()
+  verify_single_keys_of_a_set()
+
   numbers = multiples_of(1)
   evens = multiples_of(2)
   verify_maps(numbers, evens)
