@@ -49,3 +49,73 @@ pub fn cost_of_remove(edit set: KeySet<Int>, key: Int) {
 
   set.remove(key)
 }
+
+// The calls from here on visit each key a fixed number of times. The other bulk calls go through
+// code in std that Stet has no tight limit for, so test/large.stet checks those.
+
+// How many keys a set's list names, as members or as ones that are left out.
+spec fn listed(set: KeySet<Int>) -> Int {
+  match set {
+    :only(keys) | :all_except(keys) => keys.size
+  }
+}
+
+pub fn cost_of_of(default: Int, pairs: [(Int, Int)]) -> Amounts {
+  claim cost.steps() <= steps_per_key * (1 + pairs.size)
+
+  DefaultMap.of(default, pairs)
+}
+
+pub fn cost_of_set_default(edit map: Amounts, value: Int) {
+  claim cost.steps() <= steps_per_key * (1 + old map.exceptions.size)
+
+  map.set_default(value)
+}
+
+pub fn cost_of_set_all(edit map: Amounts, keys: KeySet<Int>, value: Int) {
+  claim cost.steps() <= steps_per_key * (1 + listed(keys))
+
+  map.set_all(keys, value)
+}
+
+pub fn cost_of_map_values(map: Amounts, rule: Amounts) -> Amounts {
+  claim cost.steps() <= steps_per_key * (1 + map.exceptions.size)
+
+  map.map_values(value => rule.get(value))
+}
+
+pub fn cost_of_keys_where(map: Amounts, passing: KeySet<Int>) -> KeySet<Int> {
+  claim cost.steps() <= steps_per_key * (1 + map.exceptions.size)
+
+  map.keys_where(value => passing.has(value))
+}
+
+pub fn cost_of_combine(left: Amounts, right: Amounts, rule: PairTable) -> Amounts {
+  claim cost.steps() <= steps_per_key * (1 + left.exceptions.size + right.exceptions.size)
+
+  left.combine(right, (a, b) => rule.get((a, b)))
+}
+
+pub fn cost_of_comparing_maps(a: Amounts, b: Amounts) -> Bool {
+  claim cost.steps() <= steps_per_key * (1 + a.exceptions.size + b.exceptions.size)
+
+  a == b
+}
+
+pub fn cost_of_comparing_sets(a: KeySet<Int>, b: KeySet<Int>) -> Bool {
+  claim cost.steps() <= steps_per_key * (1 + listed(a) + listed(b))
+
+  a == b
+}
+
+pub fn cost_of_is_subset_of(a: KeySet<Int>, b: KeySet<Int>) -> Bool {
+  claim cost.steps() <= steps_per_key * (1 + listed(a) + listed(b))
+
+  a.is_subset_of(b)
+}
+
+pub fn cost_of_is_disjoint_from(a: KeySet<Int>, b: KeySet<Int>) -> Bool {
+  claim cost.steps() <= steps_per_key * (1 + listed(a) + listed(b))
+
+  a.is_disjoint_from(b)
+}

@@ -67,6 +67,12 @@ fn verify_single_keys_of_a_set() {
 fn verify_maps(numbers: DefaultMap<Int, Int>, evens: DefaultMap<Int, Int>) {
   verify("combine", () => numbers.combine(evens, (a, b) => a - b).exceptions.size == size)
   verify("regroup", () => numbers.regroup(key => key % 10, (a, b) => a + b).get(3) == size / 10)
+  verify("regroup into many groups, including many keys", () => {
+    including = List.filled_by(2 * size, n => n)
+    totals = numbers.regroup(key => key / 2, (a, b) => a + b, including)
+    totals.exceptions.size == size / 2 and totals.get(0) == 2
+  })
+
   verify("regroup into one list", () => {
     lists = numbers.map_values(value => List.filled(value, 0))
     lists.regroup(_ => 0, (take a, b) => a + b).get(0).size == size
@@ -85,6 +91,18 @@ fn verify_maps(numbers: DefaultMap<Int, Int>, evens: DefaultMap<Int, Int>) {
   })
 }
 
+// Half of the entries are dropped, and each key is listed twice.
+fn verify_building() {
+  keys = List.filled_by(2 * size, n => n % size)
+  verify("from_map", () => {
+    DefaultMap.from_map(0, Map.of(keys, key => (key, key % 2))).exceptions.size == size / 2
+  })
+
+  verify("of, everything_except and complement", () => {
+    KeySet.of(keys).complement() == KeySet.everything_except(keys)
+  })
+}
+
 fn verify_sets(a: KeySet<Int>, b: KeySet<Int>) {
   verify("set operations", () => {
     both = a.intersection(b)
@@ -93,11 +111,17 @@ fn verify_sets(a: KeySet<Int>, b: KeySet<Int>) {
       and both.is_subset_of(a)
       and both.is_disjoint_from(just_one)
   })
+
+  verify("within", () => {
+    keys = List.filled_by(size, n => 2 * n)
+    a.within(keys) is :only(members) and members.size == size / 2
+  })
 }
 
 fn main() {
   verify_single_keys_of_a_map()
   verify_single_keys_of_a_set()
+  verify_building()
 
   numbers = multiples_of(1)
   evens = multiples_of(2)
