@@ -224,7 +224,7 @@ pub fn DefaultMap.regroup<K, V, G: Key + Owned + Copy, E>(
   for at, key in keys {
     invariant every each_group: G {
       totals.get(each_group)
-        == group_total<K, V, G>.given(self, keys, each_group, group_of, merge).after(at).total
+        == group_total<K, V, G, E>.given(self, keys, each_group, group_of, merge).after(at).total
     }
 
     // The total is moved out and back, so that a merge can grow a large one without copying it.
@@ -255,13 +255,13 @@ fn DefaultMap.counted_keys(self, including: [K]) -> List<K> {
 
 // The merged values of those of the keys that are in a group, or none if there aren't any. Only
 // claims use it. It isn't a spec function, since that would rule out a merge that may overflow.
-fn group_total<K: Key + Owned + Copy, V: Equal + Owned + Copy, G: Key + Owned + Copy>(
+fn group_total<K: Key + Owned + Copy, V: Equal + Owned + Copy, G: Key + Owned + Copy, E>(
   map: DefaultMap<K, V>,
   keys: [K],
   group: G,
-  group_of: fn(K) -> G,
-  merge: fn(take V, V) -> V,
-) -> V? {
+  group_of: fn(K) -> G fails E,
+  merge: fn(take V, V) -> V fails E,
+) -> V? fails E {
   var total: V? = none
   for key in keys {
     if group_of(key) == group {

@@ -5,7 +5,7 @@
 import cost
 import ./defaultmap { DefaultMap, KeySet }
 
-part laws/calls, laws/costs
+part laws/calls, laws/costs, laws/failures
 
 pub type Amounts = DefaultMap<Int, Int>
 pub type PairTable = DefaultMap<(Int, Int), Int>
