@@ -31,6 +31,10 @@ pub fn KeySet.everything_except(keys: [K]) -> KeySet<K> {
 }
 
 pub fn KeySet.has(self, key: read K) -> Bool {
+  // The other claims all rest on this, so it's tied to what a caller sees by matching on the set.
+  claim if self is :only(members) { result == members.keys().has(key) }
+  claim if self is :all_except(missing) { result != missing.keys().has(key) }
+
   match self {
     :only(members) => members.has(key)
     :all_except(missing) => not missing.has(key)

@@ -66,6 +66,38 @@ pub proof fn equal_maps_are_those_that_agree(a: Amounts, b: Amounts, spare: Int)
   claim (a == b) == every key: Int { a.get(key) == b.get(key) }
 }
 
+pub proof fn equal_sets_are_those_that_agree(a: KeySet<Int>, b: KeySet<Int>, spare: Int) {
+  require not lists(a, spare) and not lists(b, spare)
+
+  claim (a == b) == every key: Int { a.has(key) == b.has(key) }
+}
+
+// A true from == needs no spare key.
+pub proof fn equal_maps_always_agree(a: Amounts, b: Amounts, key: Int) {
+  claim if a == b { a.get(key) == b.get(key) }
+}
+
+pub proof fn equal_sets_always_agree(a: KeySet<Int>, b: KeySet<Int>, key: Int) {
+  claim if a == b { a.has(key) == b.has(key) }
+}
+
+// Nor does a false, once the sets are narrowed. This is the README's advice for small types.
+pub proof fn answers_are_exact_within_a_list(a: KeySet<Int>, b: KeySet<Int>, keys: [Int]) {
+  claim a.within(keys).is_empty() == every key in keys { not a.has(key) }
+  claim a.complement().within(keys).is_empty() == every key in keys { a.has(key) }
+  claim a.within(keys).is_subset_of(b.within(keys))
+    == every key in keys { not a.has(key) or b.has(key) }
+  claim a.within(keys).is_disjoint_from(b.within(keys))
+    == every key in keys { not (a.has(key) and b.has(key)) }
+  claim (a.within(keys) == b.within(keys)) == every key in keys { a.has(key) == b.has(key) }
+}
+
+pub fn agree_within_a_list(a: Amounts, b: Amounts, keys: [Int]) -> Bool {
+  claim result == every key in keys { a.get(key) == b.get(key) }
+
+  a.combine(b, (x, y) => x != y).keys_where(differs => differs).within(keys).is_empty()
+}
+
 // Nobody ends up paying more than the cap, or more than they did before.
 pub fn cap_fees(edit fees: DefaultMap<Text, Int>, cap: Int) {
   claim every name: Text { fees.get(name) == min((old fees).get(name), cap) }
