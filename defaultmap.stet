@@ -2,6 +2,9 @@
 
 pub module
 
+// The claims only cover calls that return, so no index or sum in this package may be left unproved.
+must only panic explicitly
+
 import ./key_set
 
 // A set that's either finite, or everything except a few keys.
