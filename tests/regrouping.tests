@@ -52,3 +52,13 @@ test "a failure to group or to merge is passed on" {
   expect rates.regroup(room => if room == 102 { fail NoGroup {} } else { 1 }, plus) fails NoGroup {}
   expect rates.regroup(floor_of, (_, _) => fail Collision {}) fails Collision {}
 }
+
+// Each room holds its own number, so a value that's lost, doubled or misplaced shows in the lists.
+test "regrouping loses no value and makes none up" (rooms: List<u16>, included: List<u16>) {
+  guests = DefaultMap<Int, List<Int>>.of([], rooms.map(room => (Int(room), [Int(room)].list())))
+  floors = guests.regroup(floor_of, (take a, b) => a + b, including: included.map(Int))
+  for floor, found in floors.exceptions { expect found.all(room => floor_of(room) == floor) }
+
+  all_found = floors.exceptions.values().flat_map(found => found)
+  expect all_found.sorted() == Set.of(rooms.map(Int)).keys().sorted()
+}
