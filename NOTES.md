@@ -13,3 +13,5 @@
 5. When I ask which keys pass a test, I get every key that passes and no other.
 6. A set operation gets every key right, even keys that neither set mentions.
 7. Regrouping counts each exception once, in its own group.
+8. My function is asked about the default only once, on behalf of all unmentioned keys. If it fails, the call fails in the same way and leaves the map as it was.
+9. A call about one key takes constant time on average, however many keys a map or a set holds.

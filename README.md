@@ -55,11 +55,12 @@ It's a variant, `:only(Set<K>)` or `:all_except(Set<K>)`. Match on it to list or
 | `is_empty()`, `is_everything()`, `is_subset_of(other)`, `is_disjoint_from(other)` | Asks about a whole set. |
 | `within(keys)` | Returns the finite set of the listed keys that are members. |
 
-Maps and sets can be compared with `==`, and printed if what they hold can be.
+A set's calls take time as a map's do. Maps and sets can be compared with `==`, and printed if what they hold can be.
 
 ## Things to know
 - **Regrouping counts only the exceptions and the keys that you include.** A group with none of those has the default. That's right for a sum whose default is 0. To total fees whose default is 5, pass all your customers as `including`, since a key that has the default isn't stored, even if you set it.
 - **Questions about a whole set, and `==`, assume that some key is never mentioned.** A true is always right. But if a type is so small that all of its values get listed, a false may not be: `KeySet.everything_except([true, false]).is_empty()` is false. For such a type, narrow each set first, as in `set.within(Day.all).is_empty()`, and ask that of the complement in place of `is_everything()`. Two maps agree if `a.combine(b, (x, y) => x != y).keys_where(differs => differs).within(Day.all).is_empty()`. Lookups, membership and the operations that return sets need no such care.
+- **Removing keys one at a time doesn't shrink the hash table,** just as with Map and Set, and a copy gets a table of the same size. So if a set once listed a million keys and now lists twenty, `complement` and the operations that join two sets may still pay to copy the large table. If that matters, match on `edit set` and call its list's `shrink_to_fit()`.
 - **Values are compared with `==`.** So -0.0 reads back as 0.0 if that's the default, and a NaN is always stored, even if the default is NaN too.
 
 ## What's proved
@@ -69,9 +70,23 @@ Maps and sets can be compared with `==`, and printed if what they hold can be.
 - A new map has the values that it was given. An edit changes just the keys that it names, and a new default changes just the keys that had the old one.
 - `keys_where` returns exactly the keys that pass, and each set operation has exactly the right members.
 - Regrouping merges each exception and each included key once, into its own group.
-- A true from a question about whole sets is right. If some key is unmentioned, so is a false, and two maps are `==` just when they agree on every key.
+- `has` agrees with the list that you get by matching on a set.
+- A true from a question about whole sets, or from `==`, is right. If some key is unmentioned, so is a false. After `within`, both are right for the listed keys, and so is the way of comparing two maps that's given above.
+- `update` calls your function once. `map_values`, `keys_where` and `combine` call it once about the default, and once for each key that's an exception. `regroup` asks for no key's group unless it's an exception or is included.
+- Those five calls fail just when your function does, and pass on its failure. For `regroup`, that's only proved of `group_of`. A failed `update` changes nothing, and the others can't change the map at all.
+- A map's `get`, `set`, `update` and `reset`, and a set's `has`, `add` and `remove`, take a fixed number of steps, however many keys there are.
+- `DefaultMap.of`, `set_default`, `set_all`, `map_values`, `combine`, `keys_where`, `is_subset_of`, `is_disjoint_from` and `==` take steps in proportion to the keys that are stored or listed.
 
-The proofs are for Int keys and values, and for calls that return. A set's members are what `has` says they are. Where a call takes a function, they use one that reads an arbitrary table. proved.stet has those, and the laws that span several calls.
+Where the proofs stop:
+- They're for Int keys and values. Where a call takes a function, they use one that reads an arbitrary table.
+- They're for calls that return or fail. No index or sum in the package's own code can panic, but your function may. The proofs rely on std's claims about Map and Set, and take it that regroup's two helpers return.
+- Steps are counted by Stet's model, in which a hash table's lookups and edits cost a fixed amount. That's true on average.
+
+The claims about one call are on its method. proved.stet has the laws that span several, and laws/ has those about your function's calls, failures and costs.
 
 ## What's only tested
-Other types of key and value, `has` itself, passing on your function's failure, how often `combine` calls it, printing, `==` between different sets, and maps of a million keys. The tests also compare random runs of operations with a plain list, and try every pair of sets over three keys.
+- Other types of key and value, printing, and passing on the failure of `regroup`'s `merge`.
+- That `regroup` asks for each counted key's group exactly once, and merges no more often than it must.
+- The time that `from_map`, `regroup`, `within`, building a set from a list and the operations that return sets take. test/large.stet runs those, and the calls about one key, on a million keys with a limit on CPU time. That catches quadratic time, but not a small slowdown.
+
+The tests also compare random runs of operations with a plain list, and try every pair of sets over three keys. No rule is left to a check at run time.
