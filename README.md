@@ -72,7 +72,7 @@ A set's calls take time as a map's do. Maps and sets can be compared with `==`, 
 - Regrouping merges each exception and each included key once, into its own group.
 - `has` agrees with the list that you get by matching on a set.
 - A true from a question about whole sets, or from `==`, is right. If some key is unmentioned, so is a false. After `within`, both are right for the listed keys, and so is the way of comparing two maps that's given above.
-- `update` calls your function once. `map_values`, `keys_where` and `combine` call it once about the default, and once for each key that's an exception. `regroup` asks for no key's group unless it's an exception or is included.
+- `update` calls your function once. `map_values`, `keys_where` and `combine` call it once about the default, and as many more times as there are keys with an exception. `regroup` asks for no key's group unless it's an exception or is included.
 - Those five calls fail just when your function does, and pass on its failure. For `regroup`, that's only proved of `group_of`. A failed `update` changes nothing, and the others can't change the map at all.
 - A map's `get`, `set`, `update` and `reset`, and a set's `has`, `add` and `remove`, take a fixed number of steps, however many keys there are.
 - `DefaultMap.of`, `set_default`, `set_all`, `map_values`, `combine`, `keys_where`, `is_subset_of`, `is_disjoint_from` and `==` take steps in proportion to the keys that are stored or listed.
