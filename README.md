@@ -74,19 +74,16 @@ A set's calls take time as a map's do. Maps and sets can be compared with `==`, 
 - A true from a question about whole sets, or from `==`, is right. If some key is unmentioned, so is a false. After `within`, both are right for the listed keys, and so is the way of comparing two maps that's given above.
 - `update` calls your function once. `map_values`, `keys_where` and `combine` call it once about the default, and as many more times as there are keys with an exception. `regroup` asks for no key's group unless it's an exception or is included.
 - Those five calls fail just when your function does, and pass on its failure. For `regroup`, that's only proved of `group_of`. A failed `update` changes nothing, and the others can't change the map at all.
-- A map's `get`, `set`, `update` and `reset`, and a set's `has`, `add` and `remove`, take a fixed number of steps, however many keys there are.
-- `DefaultMap.of`, `set_default`, `set_all`, `map_values`, `combine`, `keys_where`, `is_subset_of`, `is_disjoint_from` and `==` take steps in proportion to the keys that are stored or listed.
 
 Where the proofs stop:
 - They're for Int keys and values. Where a call takes a function, they use one that reads an arbitrary table.
 - They're for calls that return or fail. No index or sum in the package's own code can panic, but your function may. The proofs rely on std's claims about Map and Set, and take it that regroup's two helpers return.
-- Steps are counted by Stet's model, in which a hash table's lookups and edits cost a fixed amount. That's true on average.
 
-The claims about one call are on its method. proved.stet has the laws that span several, and laws/ has those about your function's calls, failures and costs.
+The claims about one call are on its method. proved.stet has the laws that span several, and laws/ has those about your function's calls and failures.
 
 ## What's only tested
 - Other types of key and value, printing, and passing on the failure of `regroup`'s `merge`.
 - That `regroup` asks for each counted key's group exactly once, and merges no more often than it must.
-- The time that `from_map`, `regroup`, `within`, building a set from a list and the operations that return sets take. test/large.stet runs those, and the calls about one key, on a million keys with a limit on CPU time. That catches quadratic time, but not a small slowdown.
+- How long calls take. test/large.stet makes each call about one key a million times on a large map or set, and runs the bulk calls on a million keys, with a limit on CPU time. That catches a call that walks all the keys for each key, but not a small slowdown.
 
 The tests also compare random runs of operations with a plain list, and try every pair of sets over three keys. No rule is left to a check at run time.

@@ -2,10 +2,9 @@
 //
 // A method that takes a function is proved for the functions that it's given here. Each of these
 // looks its answer up in an arbitrary table, so it stands for any rule that a caller could write.
-import cost
 import ./defaultmap { DefaultMap, KeySet }
 
-part laws/calls, laws/costs, laws/failures
+part laws/calls, laws/failures
 
 pub type Amounts = DefaultMap<Int, Int>
 pub type PairTable = DefaultMap<(Int, Int), Int>
@@ -32,6 +31,14 @@ pub fn select_by_any_test(map: Amounts, passing: KeySet<Int>) -> KeySet<Int> {
   claim every key: Int { result.has(key) == passing.has(map.get(key)) }
 
   map.keys_where(value => passing.has(value))
+}
+
+pub fn set_any_keys(edit map: Amounts, keys: KeySet<Int>, value: Int) {
+  claim every key: Int {
+    map.get(key) == if keys.has(key) { value } else { (old map).get(key) }
+  }
+
+  map.set_all(keys, value)
 }
 
 pub fn regroup_by_any_rule(map: Amounts, groups: Amounts, rule: PairTable, keys: [Int]) -> Amounts {

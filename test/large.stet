@@ -66,6 +66,11 @@ fn verify_single_keys_of_a_set() {
 
 fn verify_maps(numbers: DefaultMap<Int, Int>, evens: DefaultMap<Int, Int>) {
   verify("combine", () => numbers.combine(evens, (a, b) => a - b).exceptions.size == size)
+  verify("map_values and ==", () => numbers.map_values(value => value * value) == numbers)
+  verify("keys_where", () => {
+    numbers.keys_where(value => value == 0) == numbers.keys_where(value => value == 1).complement()
+  })
+
   verify("regroup", () => numbers.regroup(key => key % 10, (a, b) => a + b).get(3) == size / 10)
   verify("regroup into many groups, including many keys", () => {
     including = List.filled_by(2 * size, n => n)
@@ -89,11 +94,18 @@ fn verify_maps(numbers: DefaultMap<Int, Int>, evens: DefaultMap<Int, Int>) {
     map.set_all(evens.keys_where(value => value == 1), 0)
     map.exceptions.size == size / 2
   })
+
+  verify("set_all on all but many keys", () => {
+    var map = copy numbers
+    map.set_all(evens.keys_where(value => value == 0), 0)
+    map.exceptions.size == size / 2
+  })
 }
 
 // Half of the entries are dropped, and each key is listed twice.
 fn verify_building() {
   keys = List.filled_by(2 * size, n => n % size)
+  verify("of", () => DefaultMap.of(0, keys.map(key => (key, key % 2))).exceptions.size == size / 2)
   verify("from_map", () => {
     DefaultMap.from_map(0, Map.of(keys, key => (key, key % 2))).exceptions.size == size / 2
   })
