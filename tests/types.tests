@@ -24,3 +24,8 @@ test "maps that mention every key of a small type can agree without being ==" {
   differences = a.combine(b, (x, y) => x != y).keys_where(differs => differs)
   expect a != b and differences.within([false, true]).is_empty()
 }
+
+test "a key can be a word that's borrowed from a longer text" {
+  fees = DefaultMap<Text, Int>.of(5, [("bob", 9)])
+  expect "bob zoe".words().map(name => fees.get(name)) == [9, 5]
+}
