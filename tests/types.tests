@@ -1,5 +1,5 @@
 // The proofs are for Ints, so these try the kinds of key and value that are least like them.
-import defaultmap { DefaultMap }
+import defaultmap { DefaultMap, KeySet }
 
 data Seat { row: Text, number: Int }
 
@@ -28,4 +28,32 @@ test "maps that mention every key of a small type can agree without being ==" {
 test "a key can be a word that's borrowed from a longer text" {
   fees = DefaultMap<Text, Int>.of(5, [("bob", 9)])
   expect "bob zoe".words().map(name => fees.get(name)) == [9, 5]
+}
+
+test "every call about one key takes a Str for a Text" (owned: Text) {
+  key: Str = owned
+  var map = DefaultMap<Text, Int>.new(0), set = KeySet<Text>.empty()
+  map.set(key, 1)
+  map.update(key, value => value + 1)
+  set.add(key)
+  expect map.get(key) == 2 and map.exceptions.keys() == [owned]
+  expect set.has(key) and set == KeySet.of([owned])
+
+  map.reset(key)
+  set.remove(key)
+  expect map.exceptions.is_empty() and set.is_empty()
+}
+
+test "every call about one key takes a slice for a List" (owned: List<Int>) {
+  key: [Int] = owned
+  var map = DefaultMap<List<Int>, Int>.new(0), set = KeySet<List<Int>>.empty()
+  map.set(key, 1)
+  map.update(key, value => value + 1)
+  set.add(key)
+  expect map.get(key) == 2 and map.exceptions.keys() == [owned]
+  expect set.has(key) and set == KeySet.of([owned])
+
+  map.reset(key)
+  set.remove(key)
+  expect map.exceptions.is_empty() and set.is_empty()
 }
