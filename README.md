@@ -27,7 +27,7 @@ fn main() {
 demo/main.stet is a longer example. Build it with `stet build demo/main.stet -o tmp/demo`, and run `tmp/demo`.
 
 ## DefaultMap<K, V>
-K is any type that can be a Map's key, and V is any type that has `==`. Both have to be copyable and own their data, so use Text and not Str.
+K is any type that can be a Map's key, and V is any type that has `==`. Both have to be copyable and own their data, so use Text and not Str. You can still pass a Str or a slice as one key, and it's copied for the call.
 
 | Call | What it does |
 |-|-|

@@ -64,7 +64,7 @@ pub fn DefaultMap.of(take default: V, pairs: [(K, V)]) -> DefaultMap<K, V> {
 }
 
 // Returns a key's value. It's read-only, since an edit in place could make it equal the default.
-pub fn DefaultMap.get(self, key: read K) -> read V {
+pub fn DefaultMap.get(self, key: K) -> read V {
   from self
   claim result == if @exceptions.has(key) { @exceptions[key] } else { @default }
 
@@ -72,7 +72,7 @@ pub fn DefaultMap.get(self, key: read K) -> read V {
 }
 
 // Gives one key a value. If that's the default, the key stops being an exception.
-pub fn DefaultMap.set(edit self, key: read K, take value: V) {
+pub fn DefaultMap.set(edit self, key: K, take value: V) {
   claim @get(key) == old value and @default == old @default
   claim every other: K { other == key or @get(other) == (old self).get(other) }
 
@@ -80,7 +80,7 @@ pub fn DefaultMap.set(edit self, key: read K, take value: V) {
 }
 
 // Puts one key back to the default.
-pub fn DefaultMap.reset(edit self, key: read K) {
+pub fn DefaultMap.reset(edit self, key: K) {
   claim @get(key) == @default and @default == old @default
   claim every other: K { other == key or @get(other) == (old self).get(other) }
 
@@ -88,7 +88,7 @@ pub fn DefaultMap.reset(edit self, key: read K) {
 }
 
 // Replaces a key's value with what `change` makes of it. If that fails, the map is unchanged.
-pub fn DefaultMap.update<K, V, E>(edit self, key: read K, change: fn(V) -> V fails E) fails E {
+pub fn DefaultMap.update<K, V, E>(edit self, key: K, change: fn(V) -> V fails E) fails E {
   claim if succeeds { @get(key) == change((old self).get(key)) } else { identical(self, old self) }
   claim @default == old @default
   claim every other: K { other == key or @get(other) == (old self).get(other) }

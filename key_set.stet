@@ -30,7 +30,7 @@ pub fn KeySet.everything_except(keys: [K]) -> KeySet<K> {
   :all_except(Set.of(keys))
 }
 
-pub fn KeySet.has(self, key: read K) -> Bool {
+pub fn KeySet.has(self, key: K) -> Bool {
   // The other claims all rest on this, so it's tied to what a caller sees by matching on the set.
   claim if self is :only(members) { result == members.keys().has(key) }
   claim if self is :all_except(missing) { result != missing.keys().has(key) }
@@ -41,7 +41,7 @@ pub fn KeySet.has(self, key: read K) -> Bool {
   }
 }
 
-pub fn KeySet.add(edit self, key: read K) {
+pub fn KeySet.add(edit self, key: K) {
   claim every other: K { @has(other) == (other == key or (old self).has(other)) }
 
   match edit self {
@@ -50,7 +50,7 @@ pub fn KeySet.add(edit self, key: read K) {
   }
 }
 
-pub fn KeySet.remove(edit self, key: read K) {
+pub fn KeySet.remove(edit self, key: K) {
   claim every other: K { @has(other) == (other != key and (old self).has(other)) }
 
   match edit self {
