@@ -83,6 +83,11 @@ fn verify_maps(numbers: DefaultMap<Int, Int>, evens: DefaultMap<Int, Int>) {
     lists.regroup(_ => 0, (take a, b) => a + b).get(0).size == size
   })
 
+  verify("regroup into one set", () => {
+    sets = DefaultMap.of(KeySet<Int>.empty(), List.filled_by(size, n => (n, KeySet.of([n]))))
+    sets.regroup(_ => 0, (a, b) => a.union(b)).get(0) is :only(members) and members.size == size
+  })
+
   verify("set_default", () => {
     var map = copy numbers
     map.set_default(1)
