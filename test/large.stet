@@ -64,6 +64,42 @@ fn verify_single_keys_of_a_set() {
   })
 }
 
+// Returns what's left of a set after `step` has joined it with each of a million sets of one key.
+fn joined_key_by_key(
+  take start: KeySet<Int>,
+  step: fn(take KeySet<Int>, KeySet<Int>) -> KeySet<Int>,
+) -> KeySet<Int> {
+  var set = start
+  for key in 0..size { set = step(set, KeySet.of([key])) }
+  set
+}
+
+// A step mustn't copy or walk the running set, whether its list is growing or shrinking.
+fn verify_running_sets() {
+  keys = KeySet.of(List.filled_by(size, n => n))
+  for start in [KeySet<Int>.empty(), KeySet<Int>.everything(), keys, keys.complement()] {
+    verify("a running union", () => {
+      joined_key_by_key(start, (set, one) => set.union(one)) == start.union(keys)
+    })
+
+    verify("a running difference", () => {
+      joined_key_by_key(start, (set, one) => set.difference(one)) == start.difference(keys)
+    })
+
+    verify("a running symmetric difference", () => {
+      joined_key_by_key(start, (set, one) => set.symmetric_difference(one))
+        == start.symmetric_difference(keys)
+    })
+
+    verify("a running symmetric difference of complements", () => {
+      joined_key_by_key(
+        start,
+        (set, one) => set.complement().symmetric_difference(one.complement()),
+      ) == start.symmetric_difference(keys)
+    })
+  }
+}
+
 fn verify_maps(numbers: DefaultMap<Int, Int>, evens: DefaultMap<Int, Int>) {
   verify("combine", () => numbers.combine(evens, (a, b) => a - b).exceptions.size == size)
   verify("map_values and ==", () => numbers.map_values(value => value * value) == numbers)
@@ -139,6 +175,7 @@ fn main() {
   verify_single_keys_of_a_map()
   verify_single_keys_of_a_set()
   verify_building()
+  verify_running_sets()
 
   numbers = multiples_of(1)
   evens = multiples_of(2)
