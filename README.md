@@ -60,6 +60,7 @@ A set's calls take time as a map's do. Maps and sets can be compared with `==`, 
 ## Things to know
 - **Regrouping counts only the exceptions and the keys that you include.** A group with none of those has the default. That's right for a sum whose default is 0. To total fees whose default is 5, pass all your customers as `including`, since a key that has the default isn't stored, even if you set it.
 - **Questions about a whole set, and `==`, assume that some key is never mentioned.** A true is always right. But if a type is so small that all of its values get listed, a false may not be: `KeySet.everything_except([true, false]).is_empty()` is false. For such a type, narrow each set first, as in `set.within(Day.all).is_empty()`, and ask that of the complement in place of `is_everything()`. Two maps agree if `a.combine(b, (x, y) => x != y).keys_where(differs => differs).within(Day.all).is_empty()`. Lookups, membership and the operations that return sets need no such care.
+- **A running set is updated in place, except by `intersection`.** `all = all.union(more)` takes time in proportion to what `more` lists, and so do `difference` and `symmetric_difference`. If you use the first set again, those three copy it. `intersection` may copy the whole list of a set that's all but some keys, so to narrow one many times, write `all = all.difference(more.complement())`.
 - **Removing keys one at a time doesn't shrink the hash table,** just as with Map and Set, and a copy gets a table of the same size. So if a set once listed a million keys and now lists twenty, `complement` and the operations that join two sets may still pay to copy the large table. If that matters, match on `edit set` and call its list's `shrink_to_fit()`.
 - **Values are compared with `==`.** So -0.0 reads back as 0.0 if that's the default, and a NaN is always stored, even if the default is NaN too.
 

@@ -66,23 +66,27 @@ pub fn DefaultMap.of(take default: V, pairs: [(K, V)]) -> DefaultMap<K, V> {
 // Returns a key's value. It's read-only, since an edit in place could make it equal the default.
 pub fn DefaultMap.get(self, key: K) -> read V {
   from self
-  claim result == if @exceptions.has(key) { @exceptions[key] } else { @default }
+  claim identical(result, if @exceptions.has(key) { @exceptions[key] } else { @default })
 
   @exceptions.get(key) else @default
 }
 
 // Gives one key a value. If that's the default, the key stops being an exception.
 pub fn DefaultMap.set(edit self, key: K, take value: V) {
-  claim @get(key) == old value and @default == old @default
-  claim every other: K { other == key or @get(other) == (old self).get(other) }
+  claim @get(key) == old value and identical(@default, old @default)
+  claim every other: K {
+    other == key or identical(@get(other), (old self).get(other))
+  }
 
   if value == @default { @reset(key) } else { @exceptions[key] = value }
 }
 
 // Puts one key back to the default.
 pub fn DefaultMap.reset(edit self, key: K) {
-  claim @get(key) == @default and @default == old @default
-  claim every other: K { other == key or @get(other) == (old self).get(other) }
+  claim @get(key) == @default and identical(@default, old @default)
+  claim every other: K {
+    other == key or identical(@get(other), (old self).get(other))
+  }
 
   @exceptions.swap_remove(key)
 }
@@ -90,8 +94,10 @@ pub fn DefaultMap.reset(edit self, key: K) {
 // Replaces a key's value with what `change` makes of it. If that fails, the map is unchanged.
 pub fn DefaultMap.update<K, V, E>(edit self, key: K, change: fn(V) -> V fails E) fails E {
   claim if succeeds { @get(key) == change((old self).get(key)) } else { identical(self, old self) }
-  claim @default == old @default
-  claim every other: K { other == key or @get(other) == (old self).get(other) }
+  claim identical(@default, old @default)
+  claim every other: K {
+    other == key or identical(@get(other), (old self).get(other))
+  }
 
   @set(key, change(@get(key)))
 }
@@ -226,8 +232,10 @@ pub fn DefaultMap.regroup<K, V, G: Key + Owned + Copy, E>(
   var totals = Map<G, V>()
   for at, key in keys {
     invariant every each_group: G {
-      totals.get(each_group)
-        == group_total<K, V, G, E>.given(self, keys, each_group, group_of, merge).after(at).total
+      identical(
+        totals.get(each_group),
+        group_total<K, V, G, E>.given(self, keys, each_group, group_of, merge).after(at).total,
+      )
     }
 
     // The total is moved out and back, so that a merge can grow a large one without copying it.

@@ -59,29 +59,33 @@ pub fn KeySet.remove(edit self, key: K) {
   }
 }
 
-// Returns the keys that aren't in this set.
-pub fn KeySet.complement(self) -> KeySet<K> {
-  claim every key: K { result.has(key) == not @has(key) }
+// The calls that take self reuse its list if the caller is done with it, as in
+// `all = all.union(more)`. A caller who uses the set again still has it, unchanged.
 
-  match self {
+// Returns the keys that aren't in this set.
+pub fn KeySet.complement(take self) -> KeySet<K> {
+  claim every key: K { result.has(key) == not (old self).has(key) }
+
+  match take self {
     :only(members) => :all_except(members)
     :all_except(missing) => :only(missing)
   }
 }
 
 // Returns the keys that are in either set.
-pub fn KeySet.union(self, other: KeySet<K>) -> KeySet<K> {
-  claim every key: K { result.has(key) == (@has(key) or other.has(key)) }
+pub fn KeySet.union(take self, other: KeySet<K>) -> KeySet<K> {
+  claim every key: K { result.has(key) == ((old self).has(key) or other.has(key)) }
 
-  match (self, other) {
+  match (take self, other) {
     (:only(a), :only(b)) => :only(a.union(b))
     (:only(a), :all_except(b)) => :all_except(b.difference(a))
-    (:all_except(a), :only(b)) => :all_except(a.difference(b))
+    (:all_except(a), :only(b)) => :all_except(without(a, b))
     (:all_except(a), :all_except(b)) => :all_except(a.intersection(b))
   }
 }
 
-// Returns the keys that are in both sets.
+// Returns the keys that are in both sets. It only reads self, so that checking a few keys against a
+// large set doesn't copy it.
 pub fn KeySet.intersection(self, other: KeySet<K>) -> KeySet<K> {
   claim every key: K { result.has(key) == (@has(key) and other.has(key)) }
 
@@ -94,11 +98,13 @@ pub fn KeySet.intersection(self, other: KeySet<K>) -> KeySet<K> {
 }
 
 // Returns the keys that are in this set, and not in the other.
-pub fn KeySet.difference(self, other: KeySet<K>) -> KeySet<K> {
-  claim every key: K { result.has(key) == (@has(key) and not other.has(key)) }
+pub fn KeySet.difference(take self, other: KeySet<K>) -> KeySet<K> {
+  claim every key: K {
+    result.has(key) == ((old self).has(key) and not other.has(key))
+  }
 
-  match (self, other) {
-    (:only(a), :only(b)) => :only(a.difference(b))
+  match (take self, other) {
+    (:only(a), :only(b)) => :only(without(a, b))
     (:only(a), :all_except(b)) => :only(a.intersection(b))
     (:all_except(a), :only(b)) => :all_except(a.union(b))
     (:all_except(a), :all_except(b)) => :only(b.difference(a))
@@ -106,10 +112,36 @@ pub fn KeySet.difference(self, other: KeySet<K>) -> KeySet<K> {
 }
 
 // Returns the keys that are in exactly one of the sets.
-pub fn KeySet.symmetric_difference(self, other: KeySet<K>) -> KeySet<K> {
-  claim every key: K { result.has(key) == (@has(key) != other.has(key)) }
+pub fn KeySet.symmetric_difference(take self, other: KeySet<K>) -> KeySet<K> {
+  claim every key: K { result.has(key) == ((old self).has(key) != other.has(key)) }
 
-  @difference(other).union(other.difference(self))
+  match (take self, other) {
+    (:only(a), :only(b)) => :only(in_just_one(a, b))
+    (:only(a), :all_except(b)) => :all_except(in_just_one(a, b))
+    (:all_except(a), :only(b)) => :all_except(in_just_one(a, b))
+    (:all_except(a), :all_except(b)) => :only(in_just_one(a, b))
+  }
+}
+
+// Like Set.difference, but it doesn't visit every key to remove a few.
+fn without<K: Key + Owned + Copy>(take keys: Set<K>, removed: Set<K>) -> Set<K> {
+  claim every key: K {
+    result.has(key) == ((old keys).has(key) and not removed.has(key))
+  }
+
+  // When most of the keys may go, building a new set costs no more, and frees the large table.
+  if removed.size >= keys.size / 2 { return keys.difference(removed) }
+
+  var kept = keys
+  for key in removed { kept.swap_remove(key) }
+  kept
+}
+
+fn in_just_one<K: Key + Owned + Copy>(take a: Set<K>, b: Set<K>) -> Set<K> {
+  claim every key: K { result.has(key) == ((old a).has(key) != b.has(key)) }
+
+  only_in_b = b.difference(a)
+  without(a, b).union(only_in_b)
 }
 
 // Returns those of the listed keys that are in this set. The result is always finite.

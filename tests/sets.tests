@@ -77,3 +77,32 @@ test "within makes the answers exact when every key of a small type is listed" {
   expect go.is_disjoint_from(KeySet.everything_except([Light.green]))
   expect KeySet.of(Light.all).complement().within(Light.all).is_empty()
 }
+
+// A few keys are removed from a long list in place, which sets over three keys never need.
+test "joining a long list with a short one gets every key right, and changes neither set" (
+  few: List<u8>,
+  is_a_finite: Bool,
+  is_b_finite: Bool,
+) {
+  many = List.filled_by(128, n => u8(2 * n))
+  a = if is_a_finite { KeySet.of(many) } else { KeySet.everything_except(many) }
+  b = if is_b_finite { KeySet.of(few) } else { KeySet.everything_except(few) }
+  joined = [a.union(b), a.intersection(b), a.difference(b), a.symmetric_difference(b)]
+  for n in 0..256 {
+    key = u8(n)
+    in_a = many.has(key) == is_a_finite
+    in_b = few.has(key) == is_b_finite
+    expect a.has(key) == in_a and b.has(key) == in_b
+    expect joined.map(set => set.has(key))
+      == [in_a or in_b, in_a and in_b, in_a and not in_b, in_a != in_b]
+  }
+}
+
+test "a set can be joined with itself" {
+  bits = u8(each(0..16))
+  var set = set_from(bits)
+  set = set.union(set)
+  expect set == set_from(bits)
+  set = set.symmetric_difference(set)
+  expect set.is_empty()
+}
