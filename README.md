@@ -70,7 +70,7 @@ A set's calls take time as a map's do. Maps and sets can be compared with `==`, 
 - Complementing a set twice returns the original.
 - A new map has the values that it was given. An edit changes just the keys that it names, and a new default changes just the keys that had the old one.
 - `keys_where` returns exactly the keys that pass, and each set operation has exactly the right members.
-- Regrouping merges each exception and each included key once, into its own group.
+- Regrouping merges each exception and each included key once, into its own group. With `+` or `max` as the merge, a group that has such keys gets exactly their sum or their highest value.
 - `has` agrees with the list that you get by matching on a set.
 - A true from a question about whole sets, or from `==`, is right. If some key is unmentioned, so is a false. After `within`, both are right for the listed keys, and so is the way of comparing two maps that's given above.
 - `update` calls your function once. `map_values`, `keys_where` and `combine` call it once about the default, and as many more times as there are keys with an exception. `regroup` asks for no key's group unless it's an exception or is included.
@@ -80,7 +80,7 @@ Where the proofs stop:
 - They're for Int keys and values. Where a call takes a function, they use one that reads an arbitrary table.
 - They're for calls that return or fail. No index or sum in the package's own code can panic, but your function may. The proofs rely on std's claims about Map and Set, and take it that regroup's two helpers return.
 
-The claims about one call are on its method. proved.stet has the laws that span several, and laws/ has those about your function's calls and failures.
+The claims about one call are on its method. proved.stet has the laws that span several, and laws/ has those about your function's calls and failures, and about regroup's totals.
 
 ## What's only tested
 - Other types of key and value, printing, and passing on the failure of `regroup`'s `merge`.

@@ -7,6 +7,8 @@ must only panic explicitly
 
 import ./key_set
 
+part laws/totals
+
 // A set that's either finite, or everything except a few keys.
 pub type KeySet<K: Key + Owned + Copy> = key_set.KeySet<K>
 

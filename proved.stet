@@ -45,6 +45,14 @@ pub fn regroup_by_any_rule(map: Amounts, groups: Amounts, rule: PairTable, keys:
   map.regroup(key => groups.get(key), (a, b) => rule.get((a, b)), including: keys)
 }
 
+pub fn highest_by_any_grouping(fees: Amounts, groups: Amounts, keys: [Int], group: Int) -> Int {
+  defaultmap.highest_in(fees, keys, group, key => groups.get(key), (a, b) => max(a, b))
+}
+
+pub fn sum_by_any_grouping(fees: Amounts, groups: Amounts, keys: [Int], group: Int) -> Int {
+  defaultmap.sum_in(fees, keys, group, key => groups.get(key), (a, b) => a + b)
+}
+
 pub proof fn complementing_twice_returns_the_original(set: KeySet<Int>) {
   claim set.complement().complement() == set
 }
