@@ -60,9 +60,10 @@ A set's calls take time as a map's do. Maps and sets can be compared with `==`, 
 ## Things to know
 - **Regrouping counts only the exceptions and the keys that you include.** A group with none of those has the default. That's right for a sum whose default is 0. To total fees whose default is 5, pass all your customers as `including`, since a key that has the default isn't stored, even if you set it.
 - **Questions about a whole set, and `==`, assume that some key is never mentioned.** A true is always right. But if a type is so small that all of its values get listed, a false may not be: `KeySet.everything_except([true, false]).is_empty()` is false. For such a type, narrow each set first, as in `set.within(Day.all).is_empty()`, and ask that of the complement in place of `is_everything()`. Two maps agree if `a.combine(b, (x, y) => x != y).keys_where(differs => differs).within(Day.all).is_empty()`. Lookups, membership and the operations that return sets need no such care.
-- **A running set is updated in place, except by `intersection`.** `all = all.union(more)` takes time in proportion to what `more` lists, and so do `difference` and `symmetric_difference`. If you use the first set again, those three copy it. `intersection` may copy the whole list of a set that's all but some keys, so to narrow one many times, write `all = all.difference(more.complement())`.
-- **Removing keys one at a time doesn't shrink the hash table,** just as with Map and Set, and a copy gets a table of the same size. So if a set once listed a million keys and now lists twenty, `complement` and the operations that join two sets may still pay to copy the large table. If that matters, match on `edit set` and call its list's `shrink_to_fit()`.
-- **Values are compared with `==`.** So -0.0 reads back as 0.0 if that's the default, and a NaN is always stored, even if the default is NaN too.
+- **A running set is updated in place, except by `intersection`.** `all = all.union(more)` takes time in proportion to what `more` lists, and so do `difference` and `symmetric_difference`. If you use the first set again, those three may copy it. `intersection` may copy the whole list of a set that's all but some keys, so to narrow one many times, write `all = all.difference(more.complement())`.
+- **Removing keys one at a time doesn't shrink the hash table,** just as with Map and Set, and a copy gets a table of the same size. So if a set once listed a million keys and now lists twenty, `complement` and the operations that join two sets may still pay to copy the large table. If that matters, match on `edit set` and call its list's `shrink_to_fit()`. Copying a map has the same cost, and `map = map.map_values(value => value)` gives it a table that fits.
+- **`update` builds a new value,** so that a failure can leave the old one. If the value is a list, adding one item copies it all. To gather many items, use `regroup`.
+- **Values are compared with `==`.** So -0.0 reads back as 0.0 if that's the default, and a NaN is always stored, even if the default is NaN too. Such a key counts in `regroup` and doesn't follow `set_default`, so use none and not NaN for a missing value.
 
 ## What's proved
 - No stored exception ever equals the default.
@@ -77,7 +78,7 @@ A set's calls take time as a map's do. Maps and sets can be compared with `==`, 
 - Those five calls fail just when your function does, and pass on its failure. For `regroup`, that's only proved of `group_of`. A failed `update` changes nothing, and the others can't change the map at all.
 
 Where the proofs stop:
-- They're for Int keys and values. Where a call takes a function, they use one that reads an arbitrary table.
+- They're for Int keys and values. Where a call takes a function, they use one that reads an arbitrary table. Many say that two values are `==`, which isn't true of a NaN.
 - They're for calls that return or fail. No index or sum in the package's own code can panic, but your function may. The proofs rely on std's claims about Map and Set, and take it that regroup's two helpers return.
 
 The claims about one call are on its method. proved.stet has the laws that span several, and laws/ has those about your function's calls and failures, and about regroup's totals.
@@ -85,6 +86,6 @@ The claims about one call are on its method. proved.stet has the laws that span 
 ## What's only tested
 - Other types of key and value, printing, and passing on the failure of `regroup`'s `merge`.
 - That `regroup` asks for each counted key's group exactly once, and merges no more often than it must.
-- How long calls take. test/large.stet makes each call about one key a million times on a large map or set, and runs the bulk calls on a million keys, with a limit on CPU time. That catches a call that walks all the keys for each key, but not a small slowdown.
+- How long calls take. test/large.stet makes each call about one key a million times on a large map or set, joins a running set a million times, and runs the bulk calls on a million keys, with a limit on CPU time. That catches a call that walks all the keys for each key, but not a small slowdown.
 
 The tests also compare random runs of operations with a plain list, and try every pair of sets over three keys. No rule is left to a check at run time.
