@@ -49,8 +49,15 @@ pub fn highest_by_any_grouping(fees: Amounts, groups: Amounts, keys: [Int], grou
   defaultmap.highest_in(fees, keys, group, key => groups.get(key), (a, b) => max(a, b))
 }
 
+// The merge stands for a caller's +, which panics if it overflows.
 pub fn sum_by_any_grouping(fees: Amounts, groups: Amounts, keys: [Int], group: Int) -> Int {
-  defaultmap.sum_in(fees, keys, group, key => groups.get(key), (a, b) => a + b)
+  defaultmap.sum_in(
+    fees,
+    keys,
+    group,
+    key => groups.get(key),
+    (a, b) => a.checked_add(b) else panic("overflow"),
+  )
 }
 
 pub proof fn complementing_twice_returns_the_original(set: KeySet<Int>) {
