@@ -1,10 +1,11 @@
 # Notes
 
 ## Open questions
-- **Which keys count when keys are regrouped?** A group may hold endlessly many keys that have the default, and they can't all be merged. So `regroup` merges the exceptions, and any other keys that the caller lists. A group with neither has the default. So if the default is 5, a key that was set to 5 adds nothing to a sum unless it's listed. The alternative is to make every caller pass the list.
-- **What happens to an exception that equals a new default?** It can't stay stored, so it becomes an ordinary key, and follows the default from then on. Changing the default back doesn't restore it.
-- **What if a key type has so few values that a list can name them all?** Questions about a whole set, and `==`, take it that there's always a key that nobody has named. So "every day except these seven" isn't called empty, and the caller gets exact answers by naming all the keys to `within`. The alternative is to count a key type's values. That works for Bools, variants and tuples of them, but it needs an experimental part of Stet, and one more trait in callers' generic code.
-- **Is a NaN the same as a default of NaN?** Values are compared with `==`, so it isn't, and it's stored as an exception. The alternative is for the caller to supply a test of sameness.
+None. The owner has decided the four that were open:
+- **Regrouping counts the exceptions and any listed keys.** A group with neither has the default. So if the default is 5, a key that was set to 5 adds nothing to a sum unless it's listed.
+- **A plain map's exception that equals a new default follows it from then on.** Changing the default back doesn't restore it. A layer is the way to keep such a value.
+- **Questions about a whole set, and `==`, assume a key that nobody has named,** for layers too. So "every day except these seven" isn't called empty, and the caller gets exact answers by naming all the keys to `within`.
+- **A NaN isn't the same as a NaN.** Values are compared with `==`, so a NaN is stored even if the default is NaN, and the changes between two maps cover a key that has NaN in both.
 
 ## Rules that must always hold
 1. No stored exception ever equals the default.
@@ -17,3 +18,8 @@
 8. My function is asked about the default only once, on behalf of all unmentioned keys. If it fails, the call fails in the same way and leaves the map as it was.
 9. A call about one key takes constant time on average, however many keys a map or a set holds.
 10. A union, a difference or a symmetric difference that replaces its first set takes time on average in proportion to what the second one lists.
+11. In a stack, a key has the value from the highest layer that covers it, or else from the base, and the flattened map agrees, even for keys that nothing mentions.
+12. Editing a stack's base changes no layer, and editing, adding or removing a layer changes nothing else that's stored.
+13. The changes from one map to another, laid over the first, give the second, and cover no key on which they agree.
+14. Removing, reading, editing or asking about a layer that isn't in the stack fails with its name, and changes nothing.
+15. A stack's call about one key, including an edit to its base or to a named layer, may take time in proportion to the number of layers, but not of keys. Flattening takes time in proportion to the layers and keys that are stored, all told.
