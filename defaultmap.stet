@@ -6,11 +6,15 @@ pub module
 must only panic explicitly
 
 import ./key_set
+import ./layer
 
 part laws/totals
 
 // A set that's either finite, or everything except a few keys.
 pub type KeySet<K: Key + Owned + Copy> = key_set.KeySet<K>
+
+// Overrides that give some keys a value, and say nothing about the rest.
+pub type Layer<K: Key + Owned + Copy, V: Equal + Owned + Copy> = layer.Layer<K, V>
 
 // A value for every key, stored as one default and the keys that differ from it. The order of the
 // exceptions means nothing.

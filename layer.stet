@@ -1,0 +1,70 @@
+// Overrides that give some keys a value, and say nothing about the rest.
+
+import ./defaultmap { DefaultMap, KeySet }
+
+// Gives each key either a value or nothing, and covers the keys to which it gives a value.
+pub type Layer<K: Key + Owned + Copy, V: Equal + Owned + Copy> {
+  // A key that isn't covered has none. If V is optional too, its own none is some(none) here.
+  overrides: DefaultMap<K, V?>,
+}
+
+Layer is Equal
+
+// Returns a layer that covers no key.
+pub fn Layer.new() -> Layer<K, V> {
+  claim every key: K { result.get(key) is none }
+
+  Layer { overrides: DefaultMap.new(none) }
+}
+
+// Returns the value that the layer gives a key, or none if it doesn't cover the key.
+pub fn Layer.get(self, key: K) -> read V? {
+  from self
+
+  @overrides.get(key)
+}
+
+// Returns the keys to which the layer gives a value.
+pub fn Layer.covered(self) -> KeySet<K> {
+  claim every key: K { result.has(key) == (@get(key) is not none) }
+
+  @overrides.keys_where(value => value is not none)
+}
+
+// Gives one key a value.
+pub fn Layer.set(edit self, key: K, take value: V) {
+  claim @get(key) == some(old value)
+  claim every other: K {
+    other == key or identical(@get(other), (old self).get(other))
+  }
+
+  @overrides.set(key, some(value))
+}
+
+// Stops covering one key.
+pub fn Layer.clear(edit self, key: K) {
+  claim @get(key) is none
+  claim every other: K {
+    other == key or identical(@get(other), (old self).get(other))
+  }
+
+  @overrides.set(key, none)
+}
+
+// Gives a value to every key in a set, and leaves the other keys alone.
+pub fn Layer.set_all(edit self, keys: KeySet<K>, take value: V) {
+  claim every key: K {
+    @get(key) == if keys.has(key) { some(old value) } else { (old self).get(key) }
+  }
+
+  @overrides.set_all(keys, some(value))
+}
+
+// Stops covering every key in a set, and leaves the other keys alone.
+pub fn Layer.clear_all(edit self, keys: KeySet<K>) {
+  claim every key: K {
+    @get(key) == if keys.has(key) { none } else { (old self).get(key) }
+  }
+
+  @overrides.set_all(keys, none)
+}
