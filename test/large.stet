@@ -1,5 +1,5 @@
 // Runs the calls on a million keys, where one that did too much work for each key wouldn't finish.
-import defaultmap { DefaultMap, KeySet }
+import defaultmap { DefaultMap, KeySet, Layer, NoSuchLayer, Stack }
 import tasks
 
 const size = 1_000_000
@@ -7,7 +7,7 @@ const size = 1_000_000
 // Each check needs about a second at most, and would need many minutes if it took quadratic time.
 const limits = tasks.Limits { cpu: :total(30s) }
 
-fn verify(what: Str, is_right: fn() -> Bool) {
+fn verify(what: Str, is_right: fn() -> Bool fails NoSuchLayer) {
   start = Clock.monotonic()
   was_right = tasks.isolated(limits: limits, () => is_right()) catch tasks.StopReport(report) {
     panic("{what} was stopped: {report}")
@@ -171,9 +171,47 @@ fn verify_sets(a: KeySet<Int>, b: KeySet<Int>) {
   })
 }
 
+// Returns a stack that's 0 everywhere, under the empty layers "a" and "b".
+fn two_empty_layers() -> Stack<Int, Int> {
+  var stack = Stack.new(DefaultMap<Int, Int>.new(0))
+  for name in ["a", "b"] { stack.put(name, Layer.new()) }
+  stack
+}
+
+// An edit mustn't copy the base or the layer that it changes, and nor must a read.
+fn verify_single_keys_of_a_stack() {
+  verify("edit the base, edit a layer and get", () => {
+    var stack = two_empty_layers()
+    for key in 1..=size {
+      stack.base.set(key, 1)
+      stack.layer("a").set(key, 2)
+      if stack.get(key) != 2 { return false }
+    }
+
+    true
+  })
+
+  verify("read a layer, and undo edits to it and to the base", () => {
+    var stack = two_empty_layers()
+    for key in 0..size {
+      stack.base.update(key, value => value + 1)
+      stack.layer("a").set(key, stack.get(key) + 1)
+    }
+
+    for key in 0..size {
+      if stack.layer("a").get(key) != 2 { return false }
+      stack.layer("a").clear(key)
+      stack.base.reset(key)
+    }
+
+    stack.layer("a") == Layer.new() and stack.base.exceptions.is_empty()
+  })
+}
+
 fn main() {
   verify_single_keys_of_a_map()
   verify_single_keys_of_a_set()
+  verify_single_keys_of_a_stack()
   verify_building()
   verify_running_sets()
 

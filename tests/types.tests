@@ -1,5 +1,5 @@
 // The proofs are for Ints, so these try the kinds of key and value that are least like them.
-import defaultmap { DefaultMap, KeySet }
+import defaultmap { DefaultMap, KeySet, Layer, Stack }
 
 data Seat { row: Text, number: Int }
 
@@ -56,4 +56,15 @@ test "every call about one key takes a slice for a List" (owned: List<Int>) {
   map.reset(key)
   set.remove(key)
   expect map.exceptions.is_empty() and set.is_empty()
+}
+
+test "layers and stacks take a Str for a Text too" (owned: Text) {
+  key: Str = owned
+  var stack = Stack.new(DefaultMap<Text, Text>.new("base"))
+  stack.put(key, Layer.new())
+  stack.layer(key).set(key, "layer")
+  expect stack.get(key) == "layer" and stack.layer(key).get(key) == "layer"
+
+  stack.layer(key).clear(key)
+  expect stack.get(key) == "base"
 }

@@ -1,0 +1,98 @@
+import defaultmap { DefaultMap, KeySet, Layer, NoSuchLayer, Stack }
+
+fn giving(pairs: [(Text, Int)]) -> Layer<Text, Int> {
+  var layer = Layer<Text, Int>.new()
+  for (key, value) in pairs { layer.set(key, value) }
+  layer
+}
+
+fn with_deals(take base: DefaultMap<Text, Int>) -> Stack<Text, Int> {
+  var fees = Stack.new(base)
+  fees.put("deals", giving([("ann", 5), ("bob", 4)]))
+  fees
+}
+
+fn with_sale() -> Stack<Text, Int> {
+  var fees = with_deals(DefaultMap.of(6, [("cy", 8)]))
+  fees.put("sale", Layer.new())
+  fees.layer("sale").set_all(KeySet.everything_except(["bob", "cy"]), 3)
+  fees
+}
+
+// Returns the fees of ann, bob, cy and zoe.
+fn values(fees: Stack<Text, Int>) -> List<Int> {
+  "ann bob cy zoe".words().map(name => fees.get(name))
+}
+
+test "a new stack is just its base" {
+  fees = Stack.new(DefaultMap<Text, Int>.of(6, [("cy", 8)]))
+  expect fees.names().is_empty() and values(fees) == [6, 6, 8, 6]
+}
+
+test "a negotiated fee outlasts a default that passes through it" {
+  var fees = with_deals(DefaultMap.new(4))
+  fees.base.set_default(5)
+  fees.base.set_default(6)
+  expect values(fees) == [5, 4, 6, 6]
+}
+
+test "ending a sale brings back the fees beneath it" {
+  var fees = with_sale()
+  expect values(fees) == [3, 4, 8, 3]
+
+  fees.remove("sale")
+  expect values(fees) == [5, 4, 8, 6]
+}
+
+test "a layer that's replaced keeps its place" {
+  var fees = with_sale()
+  fees.put("deals", giving([("ann", 1), ("cy", 2)]))
+  expect fees.names() == ["deals", "sale"] and values(fees) == [3, 6, 2, 3]
+}
+
+test "a name that isn't there fails, and changes nothing" {
+  var fees = with_sale()
+  fees.put("deals", giving([("ann", 1), ("cy", 2)]))
+  expect fees.remove("promo") fails NoSuchLayer { name: "promo" }
+  expect fees.layer("promo") fails NoSuchLayer { name: "promo" }
+
+  var missing = ""
+  fees.layer("promo").set("ann", 0) catch NoSuchLayer { name } { missing = name }
+  expect missing == "promo"
+  expect fees.names() == ["deals", "sale"] and values(fees) == [3, 6, 2, 3]
+}
+
+test "removing a layer keeps the others in order, and frees its name for the top" {
+  var fees = Stack.new(DefaultMap<Text, Int>.new(0))
+  for fee, name in ["a", "b", "c", "d"] { fees.put(name, giving([("ann", fee)])) }
+  fees.remove("a")
+  expect fees.names() == ["b", "c", "d"] and fees.get("ann") == 3
+
+  fees.put("a", Layer.new())
+  expect fees.names() == ["b", "c", "d", "a"]
+}
+
+test "an edit can use what the stack holds" {
+  var fees = with_sale()
+  fees.layer("deals").set("cy", fees.get("cy") - 1)
+  fees.layer("sale").clear_all(fees.layer("deals").covered())
+  fees.base.set("zoe", fees.get("zoe"))
+  expect values(fees) == [5, 4, 7, 3] and fees.base == DefaultMap.of(6, [("cy", 8), ("zoe", 3)])
+}
+
+test "a layer that was read stays as it was when the stack is edited" {
+  var fees = with_sale()
+  saved = fees.layer("deals")
+  fees.layer("deals").clear("bob")
+  expect saved == giving([("ann", 5), ("bob", 4)]) and fees.get("bob") == 6
+}
+
+test "a layer can override a limit with none" {
+  var limits = Stack.new(DefaultMap<Text, Int?>.new(10))
+  limits.put("trusted", Layer.new())
+  limits.layer("trusted").set("ann", none)
+  expect limits.get("ann") is none
+
+  limits.layer("trusted").clear("ann")
+  expect limits.get("ann") == 10
+}
