@@ -17,8 +17,9 @@ pub type KeySet<K: Key + Owned + Copy> = key_set.KeySet<K>
 // Overrides that give some keys a value, and say nothing about the rest.
 pub type Layer<K: Key + Owned + Copy, V: Equal + Owned + Copy> = layer.Layer<K, V>
 
-// A map with named layers above it, and how its calls fail if a name isn't there.
+// A map with named layers above it, where one of its values comes from, and how its calls fail.
 pub type Stack<K: Key + Owned + Copy, V: Equal + Owned + Copy> = stack.Stack<K, V>
+pub type Decider = stack.Decider
 pub type NoSuchLayer = stack.NoSuchLayer
 
 // A value for every key, stored as one default and the keys that differ from it. The order of the

@@ -14,6 +14,9 @@ pub type Stack<K: Key + Owned + Copy, V: Equal + Owned + Copy> {
   layers: Map<Text, Layer<K, V>>,
 }
 
+// Where a key's value comes from: the base, or the layer with this name.
+pub type Decider = base | layer(Text)
+
 // The failure of a call that names a layer that isn't in the stack.
 pub data NoSuchLayer { name: Text }
 
@@ -50,4 +53,30 @@ pub fn Stack.get(self, key: K) -> read V {
   }
 
   @base.get(key)
+}
+
+// Returns which layer gives a key its value, or that the base does. A layer decides a key that it
+// covers even if the value beneath is the same.
+pub fn Stack.decider(self, key: K) -> Decider {
+  for level in reverse 0..@layers.size {
+    if @layers.value_at(level).get(key) is not none { return :layer(@layers.key_at(level)) }
+  }
+
+  :base
+}
+
+// Returns the keys that a layer covers, and that no higher one does.
+pub fn Stack.decided_by(self, name: Str) -> KeySet<K> fails NoSuchLayer {
+  level = @layers.position(name) else fail NoSuchLayer { name }
+  @uncovered_from(level + 1, @layers.value_at(level).covered())
+}
+
+// Returns the keys that no layer covers.
+pub fn Stack.decided_by_base(self) -> KeySet<K> { @uncovered_from(0, KeySet.everything()) }
+
+// Returns those of the keys that no layer covers, from the position `lowest` up.
+fn Stack.uncovered_from(self, lowest: Size, take keys: KeySet<K>) -> KeySet<K> {
+  var left = keys
+  for level in lowest..@layers.size { left = left.difference(@layers.value_at(level).covered()) }
+  left
 }

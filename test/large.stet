@@ -3,6 +3,7 @@ import defaultmap { DefaultMap, KeySet, Layer, NoSuchLayer, Stack }
 import tasks
 
 const size = 1_000_000
+const many_layers = 100_000
 
 // Each check needs about a second at most, and would need many minutes if it took quadratic time.
 const limits = tasks.Limits { cpu: :total(30s) }
@@ -199,12 +200,55 @@ fn verify_single_keys_of_a_stack() {
     }
 
     for key in 0..size {
-      if stack.layer("a").get(key) != 2 { return false }
+      if stack.decider(key) != :layer("a") or stack.layer("a").get(key) != 2 { return false }
       stack.layer("a").clear(key)
       stack.base.reset(key)
     }
 
     stack.layer("a") == Layer.new() and stack.base.exceptions.is_empty()
+  })
+}
+
+// Returns a stack whose base gives the keys from 1 to a million their own numbers, and whose nth
+// layer gives -1 to key n alone.
+fn one_layer_for_each_key(layers: Int) -> Stack<Int, Int> fails NoSuchLayer {
+  var stack = Stack.new(DefaultMap.of(0, List.filled_by(size, n => (n + 1, n + 1))))
+  for n in 1..=layers {
+    stack.put("{n}", Layer.new())
+    stack.layer("{n}").set(n, -1)
+  }
+
+  stack
+}
+
+// Returns a stack whose lowest layer gives 1 to a million keys. Above that, the nth of many layers
+// gives n to everything except the keys 0 and n.
+fn many_wide_layers() -> Stack<Int, Int> fails NoSuchLayer {
+  var stack = Stack.new(DefaultMap<Int, Int>.new(0))
+  stack.put("lowest", Layer.new())
+  stack.layer("lowest").set_all(KeySet.of(List.filled_by(size, n => n)), 1)
+  for n in 1..=many_layers {
+    stack.put("{n}", Layer.new())
+    stack.layer("{n}").set_all(KeySet.everything_except([0, n]), n)
+  }
+
+  stack
+}
+
+// A call about a whole stack mustn't visit every key for each layer, or every layer for each key.
+fn verify_whole_stacks() {
+  verify("who decides, under layers of one key", () => {
+    var stack = one_layer_for_each_key(many_layers)
+    stack.layer("1").set_all(KeySet.of(List.filled_by(size, n => n + 1)), -1)
+    stack.decided_by("1") is :only(keys)
+      and keys.size == size - many_layers + 1
+      and stack.decided_by_base() is :all_except(covered)
+      and covered.size == size
+  })
+
+  verify("who decides, under layers of all but two keys", () => {
+    stack = many_wide_layers()
+    stack.decided_by("lowest") == KeySet.of([0]) and stack.decided_by_base().is_empty()
   })
 }
 
@@ -214,6 +258,7 @@ fn main() {
   verify_single_keys_of_a_stack()
   verify_building()
   verify_running_sets()
+  verify_whole_stacks()
 
   numbers = multiples_of(1)
   evens = multiples_of(2)

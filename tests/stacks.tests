@@ -1,4 +1,4 @@
-import defaultmap { DefaultMap, KeySet, Layer, NoSuchLayer, Stack }
+import defaultmap { Decider, DefaultMap, KeySet, Layer, NoSuchLayer, Stack }
 
 fn giving(pairs: [(Text, Int)]) -> Layer<Text, Int> {
   var layer = Layer<Text, Int>.new()
@@ -24,14 +24,23 @@ fn values(fees: Stack<Text, Int>) -> List<Int> {
   "ann bob cy zoe".words().map(name => fees.get(name))
 }
 
+fn deciders(fees: Stack<Text, Int>) -> List<Decider> {
+  "ann bob cy zoe".words().map(name => fees.decider(name))
+}
+
 test "a new stack is just its base" {
   fees = Stack.new(DefaultMap<Text, Int>.of(6, [("cy", 8)]))
   expect fees.names().is_empty() and values(fees) == [6, 6, 8, 6]
+  expect fees.decided_by_base().is_everything()
 }
 
 test "a negotiated fee outlasts a default that passes through it" {
   var fees = with_deals(DefaultMap.new(4))
+  expect fees.decider("bob") == :layer("deals")
+
   fees.base.set_default(5)
+  expect fees.decider("ann") == :layer("deals")
+
   fees.base.set_default(6)
   expect values(fees) == [5, 4, 6, 6]
 }
@@ -39,15 +48,21 @@ test "a negotiated fee outlasts a default that passes through it" {
 test "ending a sale brings back the fees beneath it" {
   var fees = with_sale()
   expect values(fees) == [3, 4, 8, 3]
+  expect deciders(fees) == [:layer("sale"), :layer("deals"), :base, :layer("sale")]
+  expect fees.decided_by("sale") == KeySet.everything_except(["bob", "cy"])
+  expect fees.decided_by("deals") == KeySet.of(["bob"])
+  expect fees.decided_by_base() == KeySet.of(["cy"])
 
   fees.remove("sale")
   expect values(fees) == [5, 4, 8, 6]
+  expect fees.decided_by_base() == KeySet.everything_except(["ann", "bob"])
 }
 
 test "a layer that's replaced keeps its place" {
   var fees = with_sale()
   fees.put("deals", giving([("ann", 1), ("cy", 2)]))
   expect fees.names() == ["deals", "sale"] and values(fees) == [3, 6, 2, 3]
+  expect deciders(fees) == [:layer("sale"), :base, :layer("deals"), :layer("sale")]
 }
 
 test "a name that isn't there fails, and changes nothing" {
@@ -55,6 +70,7 @@ test "a name that isn't there fails, and changes nothing" {
   fees.put("deals", giving([("ann", 1), ("cy", 2)]))
   expect fees.remove("promo") fails NoSuchLayer { name: "promo" }
   expect fees.layer("promo") fails NoSuchLayer { name: "promo" }
+  expect fees.decided_by("promo") fails NoSuchLayer { name: "promo" }
 
   var missing = ""
   fees.layer("promo").set("ann", 0) catch NoSuchLayer { name } { missing = name }
@@ -91,8 +107,8 @@ test "a layer can override a limit with none" {
   var limits = Stack.new(DefaultMap<Text, Int?>.new(10))
   limits.put("trusted", Layer.new())
   limits.layer("trusted").set("ann", none)
-  expect limits.get("ann") is none
+  expect limits.get("ann") is none and limits.decider("ann") == :layer("trusted")
 
   limits.layer("trusted").clear("ann")
-  expect limits.get("ann") == 10
+  expect limits.get("ann") == 10 and limits.decider("ann") == :base
 }

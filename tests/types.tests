@@ -64,6 +64,7 @@ test "layers and stacks take a Str for a Text too" (owned: Text) {
   stack.put(key, Layer.new())
   stack.layer(key).set(key, "layer")
   expect stack.get(key) == "layer" and stack.layer(key).get(key) == "layer"
+  expect stack.decider(key) == :layer(owned) and stack.decided_by(key) == KeySet.of([owned])
 
   stack.layer(key).clear(key)
   expect stack.get(key) == "base"
