@@ -68,3 +68,21 @@ pub fn Layer.clear_all(edit self, keys: KeySet<K>) {
 
   @overrides.set_all(keys, none)
 }
+
+// Gives each key that the layer covers its value in `map`. The time depends on what the layer
+// stores, apart from freeing what it hides, so a stack can be flattened one layer at a time.
+internal fn Layer.lay_over(self, edit map: DefaultMap<K, V>) {
+  match @overrides.default {
+    none => for key, override in @overrides.exceptions {
+      if override is some(value) { map.set(key, value) }
+    }
+    some(default) => {
+      var replacement = DefaultMap<K, V>.new(default)
+      for key, override in @overrides.exceptions {
+        replacement.set(key, override else map.get(key))
+      }
+
+      map = replacement
+    }
+  }
+}

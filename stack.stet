@@ -80,3 +80,11 @@ fn Stack.uncovered_from(self, lowest: Size, take keys: KeySet<K>) -> KeySet<K> {
   for level in lowest..@layers.size { left = left.difference(@layers.value_at(level).covered()) }
   left
 }
+
+// Returns an ordinary map in which every key has the value that it has here.
+pub fn Stack.flatten(self) -> DefaultMap<K, V> {
+  // A plain copy would cost as much as the most keys that the base has ever held.
+  var flat = @base.map_values(value => value)
+  for _, layer in @layers { layer.lay_over(edit flat) }
+  flat
+}

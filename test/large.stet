@@ -237,6 +237,32 @@ fn many_wide_layers() -> Stack<Int, Int> fails NoSuchLayer {
 
 // A call about a whole stack mustn't visit every key for each layer, or every layer for each key.
 fn verify_whole_stacks() {
+  for layers in [2_000, many_layers] {
+    verify("flatten {layers} layers of one key", () => {
+      flat = one_layer_for_each_key(layers).flatten()
+      flat.exceptions.size == size and flat.get(layers) == -1 and flat.get(layers + 1) == layers + 1
+    })
+  }
+
+  verify("flatten layers of all but two keys", () => {
+    many_wide_layers().flatten()
+      == DefaultMap.of(many_layers, [(0, 1), (many_layers, many_layers - 1)])
+  })
+
+  verify("flatten a base and a layer that were once large", () => {
+    var stack = one_layer_for_each_key(1)
+    for key in 2..=size { stack.layer("1").set(key, -1) }
+    for key in 2..=size { stack.layer("1").clear(key) }
+    for key in 3..=size { stack.base.reset(key) }
+
+    expected = DefaultMap.of(0, [(1, -1), (2, 2)])
+    for _ in 0..size {
+      if stack.flatten() != expected { return false }
+    }
+
+    true
+  })
+
   verify("who decides, under layers of one key", () => {
     var stack = one_layer_for_each_key(many_layers)
     stack.layer("1").set_all(KeySet.of(List.filled_by(size, n => n + 1)), -1)

@@ -31,7 +31,7 @@ fn deciders(fees: Stack<Text, Int>) -> List<Decider> {
 test "a new stack is just its base" {
   fees = Stack.new(DefaultMap<Text, Int>.of(6, [("cy", 8)]))
   expect fees.names().is_empty() and values(fees) == [6, 6, 8, 6]
-  expect fees.decided_by_base().is_everything()
+  expect fees.decided_by_base().is_everything() and fees.flatten() == fees.base
 }
 
 test "a negotiated fee outlasts a default that passes through it" {
@@ -39,6 +39,8 @@ test "a negotiated fee outlasts a default that passes through it" {
   expect fees.decider("bob") == :layer("deals")
 
   fees.base.set_default(5)
+  flat = fees.flatten()
+  expect flat.default == 5 and flat.exceptions == Map.of_pairs([("bob", 4)])
   expect fees.decider("ann") == :layer("deals")
 
   fees.base.set_default(6)
@@ -52,8 +54,10 @@ test "ending a sale brings back the fees beneath it" {
   expect fees.decided_by("sale") == KeySet.everything_except(["bob", "cy"])
   expect fees.decided_by("deals") == KeySet.of(["bob"])
   expect fees.decided_by_base() == KeySet.of(["cy"])
+  expect fees.flatten() == DefaultMap.of(3, [("bob", 4), ("cy", 8)])
 
   fees.remove("sale")
+  expect fees.flatten() == DefaultMap.of(6, [("ann", 5), ("bob", 4), ("cy", 8)])
   expect values(fees) == [5, 4, 8, 6]
   expect fees.decided_by_base() == KeySet.everything_except(["ann", "bob"])
 }
@@ -108,7 +112,25 @@ test "a layer can override a limit with none" {
   limits.put("trusted", Layer.new())
   limits.layer("trusted").set("ann", none)
   expect limits.get("ann") is none and limits.decider("ann") == :layer("trusted")
+  expect limits.flatten() == DefaultMap.of(10, [("ann", none)])
 
   limits.layer("trusted").clear("ann")
   expect limits.get("ann") == 10 and limits.decider("ann") == :base
+}
+
+test "a layer can override all but a few limits with none" {
+  var limits = Stack.new(DefaultMap<Text, Int?>.new(10))
+  limits.put("open", Layer.new())
+  limits.layer("open").set_all(KeySet.everything_except(["bob"]), none)
+  expect limits.flatten() == DefaultMap.of(none, [("bob", 10)])
+}
+
+test "a NaN is flattened like any value, and doesn't hide what a layer leaves uncovered" {
+  nan = 0.0 / 0.0
+  var rates = Stack.new(DefaultMap<Text, F64>.of(nan, [("ann", 1.0)]))
+  rates.put("unknown", Layer.new())
+  rates.layer("unknown").set_all(KeySet.everything_except(["ann", "bob"]), nan)
+  flat = rates.flatten()
+  expect flat.get("ann") == 1.0 and flat.get("bob").is_nan() and flat.default.is_nan()
+  expect rates.decided_by_base() == KeySet.of(["ann", "bob"])
 }
