@@ -17,6 +17,17 @@ pub fn Layer.new() -> Layer<K, V> {
   Layer { overrides: DefaultMap.new(none) }
 }
 
+// Returns the layer that covers just the keys whose values differ, with their values in `after`.
+pub fn Layer.changes(before: DefaultMap<K, V>, after: DefaultMap<K, V>) -> Layer<K, V> {
+  claim every key: K {
+    result.get(key) == if before.get(key) == after.get(key) { none } else { some(after.get(key)) }
+  }
+
+  Layer {
+    overrides: before.combine(after, (was, now) => if was == now { none } else { some(now) }),
+  }
+}
+
 // Returns the value that the layer gives a key, or none if it doesn't cover the key.
 pub fn Layer.get(self, key: K) -> read V? {
   from self

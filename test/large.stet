@@ -125,6 +125,12 @@ fn verify_maps(numbers: DefaultMap<Int, Int>, evens: DefaultMap<Int, Int>) {
     sets.regroup(_ => 0, (a, b) => a.union(b)).get(0) is :only(members) and members.size == size
   })
 
+  verify("changes, laid over the first map", () => {
+    var stack = Stack.new(numbers)
+    stack.put("changes", Layer.changes(numbers, evens))
+    stack.flatten() == evens and stack.decided_by("changes") is :only(keys) and keys.size == size
+  })
+
   verify("set_default", () => {
     var map = copy numbers
     map.set_default(1)
