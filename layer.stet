@@ -35,6 +35,9 @@ pub fn Layer.get(self, key: K) -> read V? {
   @overrides.get(key)
 }
 
+// Whether the layer stores a key, as one that it treats differently from the rest.
+internal spec fn Layer.mentions(self, key: K) -> Bool { @overrides.exceptions.has(key) }
+
 // Returns the keys to which the layer gives a value.
 pub fn Layer.covered(self) -> KeySet<K> {
   claim every key: K { result.has(key) == (@get(key) is not none) }
@@ -83,6 +86,11 @@ pub fn Layer.clear_all(edit self, keys: KeySet<K>) {
 // Gives each key that the layer covers its value in `map`. The time depends on what the layer
 // stores, apart from freeing what it hides, so a stack can be flattened one layer at a time.
 internal fn Layer.lay_over(self, edit map: DefaultMap<K, V>) {
+  claim every key: K { map.get(key) == (@get(key) else (old map).get(key)) }
+  claim every key: K {
+    @mentions(key) or (old map).exceptions.has(key) or not map.exceptions.has(key)
+  }
+
   match @overrides.default {
     none => for key, override in @overrides.exceptions {
       if override is some(value) { map.set(key, value) }

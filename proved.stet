@@ -2,9 +2,10 @@
 //
 // A method that takes a function is proved for the functions that it's given here. Each of these
 // looks its answer up in an arbitrary table, so it stands for any rule that a caller could write.
-import ./defaultmap { DefaultMap, KeySet }
+import ./defaultmap { DefaultMap, KeySet, Layer, NoSuchLayer, Stack }
+import ./stack { same_parts_give_same_values }
 
-part laws/calls, laws/failures
+part laws/calls, laws/failures, laws/stacks
 
 pub type Amounts = DefaultMap<Int, Int>
 pub type PairTable = DefaultMap<(Int, Int), Int>
