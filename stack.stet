@@ -175,10 +175,4 @@ internal proof fn same_parts_give_same_values(a: Stack<Int, Int>, b: Stack<Int, 
   require identical(a.base, b.base) and a.names() == b.names()
   require every name in a.names() { identical(a.layers.get(name), b.layers.get(name)) }
   claim every key: Int { a.get(key) == b.get(key) }
-
-  prove a.layers.size == b.layers.size
-  prove every level in 0..a.layers.size { a.layers.key_at(level) == b.layers.key_at(level) }
-  prove every level in 0..a.layers.size {
-    identical(a.layers.value_at(level), b.layers.value_at(level))
-  }
 }

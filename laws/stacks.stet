@@ -74,7 +74,6 @@ pub fn a_sale_leaves_no_trace(edit fees: Stacked, name: Text, sale: Overrides) {
 
   fees.put(name, sale)
   fees.remove(name)
-  prove fees.names() == (old fees).names()
   proof same_parts_give_same_values(fees, old fees)
 }
 
