@@ -1,6 +1,6 @@
 # defaultmap
 
-A Stet package for maps in which every possible key has a value. A `DefaultMap` stores one default and only the keys that differ from it. A `KeySet` is either finite, or everything except a few keys.
+A Stet package for maps in which every possible key has a value. A `DefaultMap` stores one default and only the keys that differ from it. A `KeySet` is either finite, or everything except a few keys. A `Layer` holds overrides that outlast a change of default, and a `Stack` puts named layers above a map.
 
 Add it to your project with `stet add PATH local/defaultmap`, where PATH is this folder.
 
@@ -36,7 +36,7 @@ K is any type that can be a Map's key, and V is any type that has `==`. Both hav
 | `get(key)` | Returns any key's value. |
 | `set(key, value)`, `update(key, change)`, `reset(key)` | Changes one key, or puts it back to the default. |
 | `set_all(keys, value)` | Changes every key in a KeySet. If that's all but a few, the value becomes the default. |
-| `set_default(value)` | Changes every key that had the default. Exceptions that equal the new default are dropped, and follow it from then on. |
+| `set_default(value)` | Changes every key that had the default. Exceptions that equal the new default are dropped, and follow it from then on. To keep one, put it in a layer. |
 | `map_values(change)` | Makes a map by changing every key's value. |
 | `combine(other, merge)` | Makes a map from two, key by key. All three may hold different types of value. |
 | `regroup(group_of, merge, including: keys)` | Makes a map from groups to their merged values. `including` is optional. |
@@ -57,13 +57,72 @@ It's a variant, `:only(Set<K>)` or `:all_except(Set<K>)`. Match on it to list or
 
 A set's calls take time as a map's do. Maps and sets can be compared with `==`, and printed if what they hold can be.
 
+## Keeping a negotiated fee
+If ann has negotiated 5 and the standard fee becomes 5, a plain map forgets her deal, and she follows the standard from then on. Keep the deal in a layer, and it stays until you clear it. A sale can be a layer too, so that ending it brings the old fees back.
+
+```stet
+import local/defaultmap { DefaultMap, KeySet, Layer, Stack }
+
+fn main() {
+  var fees = Stack.new(DefaultMap<Text, Int>.new(4))
+  fees.put("deals", Layer.new())
+  fees.layer("deals").set("ann", 5)
+
+  fees.base.set_default(5)
+  fees.base.set_default(6)
+  Console.print("{fees.get("ann")} from {fees.decider("ann")}")  // 5 from layer("deals")
+
+  before_sale = fees.flatten()
+  fees.put("sale", Layer.new())
+  fees.layer("sale").set_all(KeySet.everything_except(["bob"]), 3)
+  affected = Layer.changes(before_sale, fees.flatten()).covered()
+  Console.print("{affected}")  // everything except ["bob"]
+
+  fees.remove("sale")
+  Console.print("{fees.flatten()}")  // 6 except Map { "ann": 5 }
+}
+```
+
+## Layer<K, V>
+A layer gives each key either a value or nothing, and *covers* the keys to which it gives a value. K and V are as for a map.
+
+| Call | What it does |
+|-|-|
+| `new()` | Builds a layer that covers no key. |
+| `changes(before, after)` | Builds the layer that covers just the keys whose values differ in two maps, with their values in `after`. |
+| `get(key)` | Returns the key's value, or none if it isn't covered. If V is optional, an override of none comes back as `some(none)`. |
+| `covered()` | Returns the KeySet of the keys that it covers. |
+| `set(key, value)`, `set_all(keys, value)` | Gives a value to one key, or to every key in a KeySet of either kind. |
+| `clear(key)`, `clear_all(keys)` | Stops covering one key, or every key in a KeySet. |
+
+A layer's calls take time as a map's do, and layers are `==` on the same terms as maps.
+
+## Stack<K, V>
+A stack has a base map and, above it, layers with distinct names. The highest layer that covers a key *decides* its value, even if the value beneath is the same. The base decides if none does.
+
+| Call | What it does |
+|-|-|
+| `new(base)` | Builds a stack with no layers. |
+| `base` | A field that you can read or edit like any map, as in `stack.base.set(key, value)`. |
+| `put(name, layer)` | Puts a layer on top. If the name is in use, it replaces that layer and keeps its place. |
+| `layer(name)` | Returns a layer to read or to edit in place, as in `stack.layer(name).clear(key)`. |
+| `remove(name)`, `names()` | Removes a layer, or lists the names from bottom to top. |
+| `get(key)` | Returns any key's value. |
+| `decider(key)` | Returns a `Decider`, which is `:layer(name)` or `:base`. |
+| `decided_by(name)`, `decided_by_base()` | Returns the KeySet of the keys that a layer or the base decides. |
+| `flatten()` | Returns an ordinary map with the same values. Its default is the value of the keys that nothing mentions. |
+
+If a name isn't there, `layer`, `remove` and `decided_by` fail with `NoSuchLayer { name }`, and change nothing. To make several edits, write `edit deals = stack.layer("deals")`, since a `var` would be a copy.
+
+`get`, `decider`, `names` and `remove` take time in proportion to the number of layers, and `remove` also frees the layer. Editing one key of the base or of a named layer takes constant time on average. `flatten` and the two calls that return sets take time in proportion to the layers and keys that are stored, all told.
+
 ## Things to know
 - **Regrouping counts only the exceptions and the keys that you include.** A group with none of those has the default. That's right for a sum whose default is 0. To total fees whose default is 5, pass all your customers as `including`, since a key that has the default isn't stored, even if you set it.
-- **Questions about a whole set, and `==`, assume that some key is never mentioned.** A true is always right. But if a type is so small that all of its values get listed, a false may not be: `KeySet.everything_except([true, false]).is_empty()` is false. For such a type, narrow each set first, as in `set.within(Day.all).is_empty()`, and ask that of the complement in place of `is_everything()`. Two maps agree if `a.combine(b, (x, y) => x != y).keys_where(differs => differs).within(Day.all).is_empty()`. Lookups, membership and the operations that return sets need no such care.
+- **Questions about a whole set, and `==`, assume that some key is never mentioned.** A true is always right. But if a type is so small that all of its values get listed, a false may not be: `KeySet.everything_except([true, false]).is_empty()` is false. For such a type, narrow each set first, as in `set.within(Day.all).is_empty()`, and ask that of the complement in place of `is_everything()`. Two maps agree if `a.combine(b, (x, y) => x != y).keys_where(differs => differs).within(Day.all).is_empty()`. The same goes for layers, and for the sets that layers and stacks return. Lookups, membership and the operations that return sets need no such care.
 - **A running set is updated in place, except by `intersection`.** `all = all.union(more)` takes time in proportion to what `more` lists, and so do `difference` and `symmetric_difference`. If you use the first set again, those three may copy it. `intersection` may copy the whole list of a set that's all but some keys, so to narrow one many times, write `all = all.difference(more.complement())`.
 - **Removing keys one at a time doesn't shrink the hash table,** just as with Map and Set, and a copy gets a table of the same size. So if a set once listed a million keys and now lists twenty, `complement` and the operations that join two sets may still pay to copy the large table. If that matters, match on `edit set` and call its list's `shrink_to_fit()`. Copying a map has the same cost, and `map = map.map_values(value => value)` gives it a table that fits.
 - **`update` builds a new value,** so that a failure can leave the old one. If the value is a list, adding one item copies it all. To gather many items, use `regroup`.
-- **Values are compared with `==`.** So -0.0 reads back as 0.0 if that's the default, and a NaN is always stored, even if the default is NaN too. Such a key counts in `regroup` and doesn't follow `set_default`, so use none and not NaN for a missing value.
+- **Values are compared with `==`.** So -0.0 reads back as 0.0 if that's the default, and a NaN is always stored, even if the default is NaN too. Such a key counts in `regroup`, doesn't follow `set_default` and is always among the `changes` between two maps, so use none and not NaN for a missing value.
 
 ## What's proved
 - No stored exception ever equals the default.
@@ -76,16 +135,22 @@ A set's calls take time as a map's do. Maps and sets can be compared with `==`, 
 - A true from a question about whole sets, or from `==`, is right. If some key is unmentioned, so is a false. After `within`, both are right for the listed keys, and so is the way of comparing two maps that's given above.
 - `update` calls your function once. `map_values`, `keys_where` and `combine` call it once about the default, and as many more times as there are keys with an exception. `regroup` asks for no key's group unless it's an exception or is included.
 - Those five calls fail just when your function does, and pass on its failure. For `regroup`, that's only proved of `group_of`. A failed `update` changes nothing, and the others can't change the map at all.
+- A layer's edits change just the keys that they name, and `covered` returns exactly the keys that have a value. Layers that are `==` agree on every key, and if some key is unmentioned, layers that agree are `==`.
+- In a stack, a key has the value from the highest layer that covers it, or else from the base. `decider`, `decided_by` and `decided_by_base` say exactly which. The flattened map agrees on every key, and its default is the value of the keys that nothing mentions.
+- Editing the base changes no layer. Editing, putting in or removing a layer changes neither the base nor any other layer, and the others keep their order. A new name goes on top, and one that's in use keeps its place.
+- So a key that a layer decides keeps its value as the default changes, and putting in a new layer and then removing it leaves every value as it was.
+- A stack's call fails just when the name isn't there. It gives the name, and changes nothing.
+- The changes from one map to another cover exactly the keys whose values differ. Laid over the first map, they give the second.
 
 Where the proofs stop:
 - They're for Int keys and values. Where a call takes a function, they use one that reads an arbitrary table. Many say that two values are `==`, which isn't true of a NaN.
 - They're for calls that return or fail. No index or sum in the package's own code can panic, but your function may. The proofs rely on std's claims about Map and Set, and take it that regroup's two helpers return.
 
-The claims about one call are on its method. proved.stet has the laws that span several, and laws/ has those about your function's calls and failures, and about regroup's totals.
+The claims about one call are on its method. proved.stet has the laws that span several, and laws/ has those about your function's calls and failures, about regroup's totals, and about stacks.
 
 ## What's only tested
-- Other types of key and value, printing, and passing on the failure of `regroup`'s `merge`.
+- Other types of key and value, including a layer's optional values, printing, and passing on the failure of `regroup`'s `merge`.
 - That `regroup` asks for each counted key's group exactly once, and merges no more often than it must.
-- How long calls take. test/large.stet makes each call about one key a million times on a large map or set, joins a running set a million times, and runs the bulk calls on a million keys, with a limit on CPU time. That catches a call that walks all the keys for each key, but not a small slowdown.
+- How long calls take. test/large.stet makes each call about one key a million times on a large map, set or stack, joins a running set a million times, and runs the bulk calls on a million keys and on stacks of 100,000 layers, with a limit on CPU time. That catches a call that walks all the keys for each key, but not a small slowdown.
 
-The tests also compare random runs of operations with a plain list, and try every pair of sets over three keys. No rule is left to a check at run time.
+The tests also compare random runs of operations on a map and on a stack with plain lists, and try every pair of sets over three keys. No rule is left to a check at run time.
