@@ -10,16 +10,23 @@ cd "$project"
 stet new . tool empty
 stet add "$package" local/defaultmap
 
-# Writes each of the README's examples to a file, numbered from 1.
+# Every example in the README prints what the comments beside its prints show.
 awk '
   /^```stet/ { example = "example_" ++count; next }
   /^```/ { example = "" }
   example { print > (example ".stet") }
+  example && sub(/.*Console\.print.*  \/\/ /, "") { print > (example ".shown") }
 ' "$package/README.md"
 
-stet run example_2.stet > printed
-diff -u - printed <<'END'
-5 from layer("deals")
-everything except ["bob"]
-6 except Map { "ann": 5 }
-END
+for example in example_*.stet; do
+  stet run "$example" > printed
+  diff -u "${example%.stet}.shown" printed
+done
+
+# Whatever the package's tests do, a user can do too.
+mkdir tests
+for file in "$package"/tests/*.tests; do
+  sed 's,^import defaultmap,import local/defaultmap,' "$file" > "tests/${file##*/}"
+done
+
+stet test

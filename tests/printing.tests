@@ -1,4 +1,4 @@
-import defaultmap { DefaultMap, KeySet }
+import defaultmap { Decider, DefaultMap, KeySet }
 
 test "a map prints its default and its exceptions" {
   expect "{DefaultMap<Text, Int>.of(5, [("ann", 0)])}" == `5 except Map { "ann": 0 }`
@@ -9,4 +9,13 @@ test "a set says whether its list is what's in or what's out" {
   expect "{KeySet.of([1, 2])}" == "only [1, 2]"
   expect "{KeySet<u8>.of([65])}" == "only [65]"
   expect "{KeySet<Text>.everything_except(["a, b"])}" == `everything except ["a, b"]`
+}
+
+test "a layer's name prints just as a map's text key does" (drawn: Text) {
+  name: Text = each(drawn, "[a]", `"]`, `a\b`, "a\nb", "é", "long".repeat(1000))
+  printed = "{Decider.layer(name)}"
+  expect printed.starts_with(`layer("`) and printed.ends_with(`")`)
+
+  quoted = printed.trim_prefix("layer(").trim_suffix(")")
+  expect "{DefaultMap.of(0, [(name, 1)])}" == "0 except Map \{ {quoted}: 1 }"
 }

@@ -62,6 +62,21 @@ test "ending a sale brings back the fees beneath it" {
   expect fees.decided_by_base() == KeySet.everything_except(["ann", "bob"])
 }
 
+test "who decides a key prints as the base or as a layer with its name" {
+  fees = with_sale()
+  expect "{fees.decider("ann")}" == `layer("sale")` and "{fees.decider("zoe")}" == `layer("sale")`
+  expect "{fees.decider("bob")}" == `layer("deals")` and "{fees.decider("cy")}" == "base"
+  expect "{deciders(fees)}" == `[layer("sale"), layer("deals"), base, layer("sale")]`
+}
+
+test "a layer named base, or with an empty name, doesn't print as the base" {
+  var fees = Stack.new(DefaultMap<Text, Int>.new(6))
+  fees.put("base", giving([("ann", 1)]))
+  fees.put("", giving([("bob", 2)]))
+  expect "{fees.decider("ann")}" == `layer("base")` and "{fees.decider("bob")}" == `layer("")`
+  expect "{fees.decider("zoe")}" == "base"
+}
+
 test "a layer that's replaced keeps its place" {
   var fees = with_sale()
   fees.put("deals", giving([("ann", 1), ("cy", 2)]))
