@@ -23,3 +23,4 @@ None. The owner has decided the four that were open:
 13. The changes from one map to another, laid over the first, give the second, and cover no key on which they agree.
 14. Removing, reading, editing or asking about a layer that isn't in the stack fails with its name, and changes nothing.
 15. A stack's call about one key, including an edit to its base or to a named layer, may take time in proportion to the number of layers, but not of keys. Flattening takes time in proportion to the layers and keys that are stored, all told.
+16. Every example in the README builds and prints what it shows, in a project that has added the package as the README says.

@@ -108,7 +108,7 @@ A stack has a base map and, above it, layers with distinct names. The highest la
 | `layer(name)` | Returns a layer to read or to edit in place, as in `stack.layer(name).clear(key)`. |
 | `remove(name)`, `names()` | Removes a layer, or lists the names from bottom to top. |
 | `get(key)` | Returns any key's value. |
-| `decider(key)` | Returns a `Decider`, which is `:layer(name)` or `:base`. |
+| `decider(key)` | Returns a `Decider`, which is `:layer(name)` or `:base`. It prints as `layer("deals")` or `base`, with the name quoted as a map's text keys are. |
 | `decided_by(name)`, `decided_by_base()` | Returns the KeySet of the keys that a layer or the base decides. |
 | `flatten()` | Returns an ordinary map with the same values. Its default is the value of the keys that nothing mentions. |
 
@@ -151,6 +151,7 @@ The claims about one call are on its method. proved.stet has the laws that span 
 ## What's only tested
 - Other types of key and value, including a layer's optional values, printing, and passing on the failure of `regroup`'s `merge`.
 - That `regroup` asks for each counted key's group exactly once, and merges no more often than it must.
+- That the package works once it's installed. test/installed.sh adds it to a new project, checks that each example on this page prints what it shows, and runs the tests in tests/ there.
 - How long calls take. test/large.stet makes each call about one key a million times on a large map, set or stack, joins a running set a million times, and runs the bulk calls on a million keys and on stacks of 100,000 layers, with a limit on CPU time. That catches a call that walks all the keys for each key, but not a small slowdown.
 
 The tests also compare random runs of operations on a map and on a stack with plain lists, and try every pair of sets over three keys. No rule is left to a check at run time.

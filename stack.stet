@@ -17,6 +17,19 @@ pub type Stack<K: Key + Owned + Copy, V: Equal + Owned + Copy> {
 // Where a key's value comes from: the base, or the layer with this name.
 pub type Decider = base | layer(Text)
 
+// Prints as `base` or `layer("deals")`. Other packages can't print a type that holds text by its
+// parts, so it needs this line.
+pub Decider is Shown {
+  fn text(self) -> Text {
+    match self {
+      :base => "base"
+
+      // A list quotes and escapes its text just as a map does.
+      :layer(name) => "layer({"{[name]}".trim_prefix("[").trim_suffix("]")})"
+    }
+  }
+}
+
 // The failure of a call that names a layer that isn't in the stack.
 pub data NoSuchLayer { name: Text }
 
