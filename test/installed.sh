@@ -23,6 +23,26 @@ for example in example_*.stet; do
   diff -u "${example%.stet}.shown" printed
 done
 
+# A missing layer that isn't handled stops the program, with a message that names it.
+cat > unhandled.stet <<'END'
+import local/defaultmap { DefaultMap, KeySet, Layer, Stack }
+
+fn main() {
+  var fees = Stack.new(DefaultMap<Text, Int>.of(6, [("cy", 8)]))
+  fees.put("deals", Layer.new())
+  fees.layer("deals").set("ann", 5)
+  fees.layer("deals").set("bob", 4)
+  fees.put("sale", Layer.new())
+  fees.layer("sale").set_all(KeySet.everything_except(["bob", "cy"]), 3)
+  fees.remove("promo")
+}
+END
+
+stet build unhandled.stet --dev -o unhandled
+./unhandled 2> errors && status=0 || status=$?
+echo "$status $(head -n 1 errors)" > ending
+echo "1 error: no such layer: promo" | diff -u - ending
+
 # Whatever the package's tests do, a user can do too.
 mkdir tests
 for file in "$package"/tests/*.tests; do
