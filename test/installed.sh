@@ -23,6 +23,16 @@ for example in example_*.stet; do
   diff -u "${example%.stet}.shown" printed
 done
 
+# Every public type can be printed, apart from whole layers and stacks. That includes each failure,
+# which would otherwise stop a program with nothing but its type's name.
+echo 'import local/defaultmap' > printable.stet
+awk '/^pub (type|data) / && $3 !~ /^(Layer|Stack)</ {
+  type = $3
+  if (sub(/<.*/, "", type)) { type = type ($0 ~ /, V:/ ? "<Text, Text>" : "<Text>") }
+  print "pub fn show_" NR "(value: defaultmap." type ") -> Text { \"{value}\" }"
+}' "$package/defaultmap.stet" >> printable.stet
+stet check printable.stet
+
 # A missing layer that isn't handled stops the program, with a message that names it.
 cat > unhandled.stet <<'END'
 import local/defaultmap { DefaultMap, KeySet, Layer, Stack }

@@ -1,4 +1,4 @@
-import defaultmap { Decider, DefaultMap, KeySet }
+import defaultmap { Decider, DefaultMap, KeySet, NoSuchLayer }
 
 test "a map prints its default and its exceptions" {
   expect "{DefaultMap<Text, Int>.of(5, [("ann", 0)])}" == `5 except Map { "ann": 0 }`
@@ -18,4 +18,16 @@ test "a layer's name prints just as a map's text key does" (drawn: Text) {
 
   quoted = printed.trim_prefix("layer(").trim_suffix(")")
   expect "{DefaultMap.of(0, [(name, 1)])}" == "0 except Map \{ {quoted}: 1 }"
+}
+
+test "a missing layer's message gives any name as a log would" (name: Text) {
+  logged: LogLine = "layer: {name}"
+  expect "{NoSuchLayer { name }}" == "no such {logged}"
+}
+
+test "a missing layer's message makes an odd name plain to see" {
+  expect "{NoSuchLayer { name: "" }}" == `no such layer: ""`
+  expect "{NoSuchLayer { name: "promo " }}" == `no such layer: "promo "`
+  expect "{NoSuchLayer { name: "été" }}" == `no such layer: "été"`
+  expect "{NoSuchLayer { name: "promo\n" }}" == `no such layer: "promo\x0a"`
 }

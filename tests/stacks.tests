@@ -97,6 +97,21 @@ test "a name that isn't there fails, and changes nothing" {
   expect fees.names() == ["deals", "sale"] and values(fees) == [3, 6, 2, 3]
 }
 
+test "each call's failure for a missing layer prints its name" {
+  var fees = with_sale(), failures = List<NoSuchLayer>()
+  fees.remove("promo") catch e { failures.push(e) }
+  _ = fees.layer("promo") catch e { failures.push(e) }
+  fees.layer("promo").set("ann", 0) catch e { failures.push(e) }
+  _ = fees.decided_by("promo") catch e { failures.push(e) }
+
+  expect failures.size == 4
+  for failure in failures {
+    expect "{failure}" == "no such layer: promo" and failure.name == "promo"
+  }
+
+  expect fees.names() == ["deals", "sale"] and fees.get("ann") == 3
+}
+
 test "removing a layer keeps the others in order, and frees its name for the top" {
   var fees = Stack.new(DefaultMap<Text, Int>.new(0))
   for fee, name in ["a", "b", "c", "d"] { fees.put(name, giving([("ann", fee)])) }
