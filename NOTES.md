@@ -21,6 +21,9 @@ None. The owner has decided the four that were open:
 11. In a stack, a key has the value from the highest layer that covers it, or else from the base, and the flattened map agrees, even for keys that nothing mentions.
 12. Editing a stack's base changes no layer, and editing, adding or removing a layer changes nothing else that's stored.
 13. The changes from one map to another, laid over the first, give the second, and cover no key on which they agree.
-14. Removing, reading, editing or asking about a layer that isn't in the stack fails with its name, and changes nothing.
+14. Removing, reading, editing or asking about a layer that isn't in the stack fails with its name, and changes nothing. The failure's message shows the name, whether I print it or leave it unhandled.
 15. A stack's call about one key, including an edit to its base or to a named layer, may take time in proportion to the number of layers, but not of keys. Flattening takes time in proportion to the layers and keys that are stored, all told.
 16. Every example in the README builds and prints what it shows, in a project that has added the package as the README says.
+
+## Other rules
+- A `Decider` prints as data, like a map or a set, so `Log.line` and `Console.line` quote and escape it as a whole. `Console.print` doesn't.

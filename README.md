@@ -112,7 +112,9 @@ A stack has a base map and, above it, layers with distinct names. The highest la
 | `decided_by(name)`, `decided_by_base()` | Returns the KeySet of the keys that a layer or the base decides. |
 | `flatten()` | Returns an ordinary map with the same values. Its default is the value of the keys that nothing mentions. |
 
-If a name isn't there, `layer`, `remove` and `decided_by` fail with `NoSuchLayer { name }`, and change nothing. To make several edits, write `edit deals = stack.layer("deals")`, since a `var` would be a copy.
+If a name isn't there, `layer`, `remove` and `decided_by` fail with `NoSuchLayer { name }`, and change nothing. Whether you print that failure or it stops your program, its message is `no such layer: promo`. As in any log line, a name that isn't a plain word is quoted and escaped, and one over 1,000 bytes is cut short. The `name` field has it exactly.
+
+To make several edits, write `edit deals = stack.layer("deals")`, since a `var` would be a copy.
 
 `get`, `decider`, `names` and `remove` take time in proportion to the number of layers, and `remove` also frees the layer. Editing one key of the base or of a named layer takes constant time on average. `flatten` and the two calls that return sets take time in proportion to the layers and keys that are stored, all told.
 
@@ -151,7 +153,7 @@ The claims about one call are on its method. proved.stet has the laws that span 
 ## What's only tested
 - Other types of key and value, including a layer's optional values, printing, and passing on the failure of `regroup`'s `merge`.
 - That `regroup` asks for each counted key's group exactly once, and merges no more often than it must.
-- That the package works once it's installed. test/installed.sh adds it to a new project, checks that each example on this page prints what it shows, and runs the tests in tests/ there.
+- That the package works once it's installed. test/installed.sh adds it to a new project, checks that each example on this page prints what it shows and that an unhandled failure names the missing layer, and runs the tests in tests/ there.
 - How long calls take. test/large.stet makes each call about one key a million times on a large map, set or stack, joins a running set a million times, and runs the bulk calls on a million keys and on stacks of 100,000 layers, with a limit on CPU time. That catches a call that walks all the keys for each key, but not a small slowdown.
 
 The tests also compare random runs of operations on a map and on a stack with plain lists, and try every pair of sets over three keys. No rule is left to a check at run time.

@@ -33,6 +33,11 @@ pub Decider is Shown {
 // The failure of a call that names a layer that isn't in the stack.
 pub data NoSuchLayer { name: Text }
 
+// It's a LogLine, since a Text would be quoted as a whole when the failure stops a program.
+pub NoSuchLayer is Shown {
+  fn text(self) -> LogLine { "no such layer: {@name}" }
+}
+
 // Returns a stack with no layers.
 pub fn Stack.new(take base: DefaultMap<K, V>) -> Stack<K, V> {
   claim identical(result.base, old base) and result.names().is_empty()
