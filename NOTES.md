@@ -24,6 +24,10 @@ None. The owner has decided the four that were open:
 14. Removing, reading, editing or asking about a layer that isn't in the stack fails with its name, and changes nothing. The failure's message shows the name, whether I print it or leave it unhandled.
 15. A stack's call about one key, including an edit to its base or to a named layer, may take time in proportion to the number of layers, but not of keys. Flattening takes time in proportion to the layers and keys that are stored, all told.
 16. Every example in the README builds and prints what it shows, in a project that has added the package as the README says.
+17. After I change a set of keys by a function, each key in the set has what the function makes of its old value, and every other key has the value that it had, even keys that nothing mentions.
+18. Changing a finite set of keys by a function takes time on average in proportion to the keys in that set, however many the map holds. With the other kind of set, it takes time in proportion to the keys that are stored or listed.
 
 ## Other rules
 - A `Decider` prints as data, like a map or a set, so `Log.line` and `Console.line` quote and escape it as a whole. `Console.print` doesn't.
+- Changing a finite set of keys by a function leaves the default as it is. With a set that's everything except a few, the default becomes what the function makes of it.
+- Rule 8 covers that call too. A failure changes no key of the set, and the set's keys that have the default share one answer, even if the set lists them. The function isn't asked about a value that only keys outside the set have.
