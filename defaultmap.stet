@@ -217,6 +217,50 @@ pub fn DefaultMap.set_all(edit self, keys: KeySet<K>, take value: V) {
   }
 }
 
+// Gives each key in a set what `change` makes of its value, and leaves the other keys' values
+// alone. If the set is everything except a few keys, the default changes too. `change` is called
+// once for each exception in the set, and once for the default if a key in the set has it. If it
+// fails, the map is unchanged.
+pub fn DefaultMap.update_all<K, V, E>(edit self, keys: KeySet<K>, change: fn(V) -> V fails E)
+    fails E {
+  match keys {
+    :only(members) => {
+      // Nothing is stored until every call of `change` has succeeded.
+      values = @changed_values(members, change)
+      for at, value in take values { @set(members.key_at(at), value) }
+    }
+    :all_except(spared) => {
+      var replacement = DefaultMap<K, V>.new(change(@default))
+      for key, value in @exceptions {
+        if not spared.has(key) { replacement.set(key, change(value)) }
+      }
+
+      for key in spared { replacement.set(key, @get(key)) }
+      self = replacement
+    }
+  }
+}
+
+// Returns what `change` makes of each key's value, in the keys' order. The keys that have the
+// default share one call.
+fn DefaultMap.changed_values<K, V, E>(self, keys: Set<K>, change: fn(V) -> V fails E) -> List<V>
+    fails E {
+  var values = List<V>(), changed_default: V? = none
+  for key in keys {
+    if @exceptions.get(key) is some(value) {
+      values.push(change(value))
+    } else if changed_default is some(value) {
+      values.push(value)
+    } else {
+      value = change(@default)
+      changed_default = some(value)
+      values.push(value)
+    }
+  }
+
+  values
+}
+
 // Returns a map from groups to the merged values of their keys. The keys that count are the
 // exceptions and those in `including`, once each, and a group that has none of them gets the
 // default. So unless merging in the default changes nothing, as with 0 in a sum, include every key

@@ -1,5 +1,5 @@
 // Records what a caller's function is asked. An extra call changes no answer, so only these see it.
-import defaultmap { DefaultMap }
+import defaultmap { DefaultMap, KeySet }
 
 // With so few keys and values, they often collide with each other and with the default.
 type Small = Int where 0 <= it < 4
@@ -25,6 +25,26 @@ test "update asks once, about its key's value" (sample: Sample, key: Small, answ
   })
 
   expect asked == [before]
+}
+
+test "update_all asks once about each stored value that a key in the set has" (
+  sample: Sample,
+  listed: List<Small>,
+  rule: [Small; 4],
+) {
+  before = sample.map()
+  set = each(KeySet.of(listed.map(Int)), KeySet.everything_except(listed.map(Int)))
+  var map = sample.map(), asked = List<Int>()
+  map.update_all(set, value => {
+    asked.push(value)
+    Int(rule[value])
+  })
+
+  // Nothing mentions key 4.
+  values = [0, 1, 2, 3, 4].filter(key => set.has(key)).map(key => before.get(key))
+  expect asked.filter(value => value != before.default).sorted()
+    == values.filter(value => value != before.default).sorted()
+  expect asked.count(value => value == before.default) == Int(values.has(before.default))
 }
 
 test "map_values asks once about each stored value" (sample: Sample, rule: [Small; 4]) {

@@ -1,0 +1,102 @@
+import defaultmap { DefaultMap, KeySet, Layer, Stack }
+
+fn fees() -> DefaultMap<Text, Int> { DefaultMap.of(100, [("ann", 50), ("bob", 200)]) }
+fn raise(fee: Int) -> Int { fee + fee / 10 }
+
+test "raising a finite set keeps the default" {
+  var map = fees()
+  map.update_all(KeySet.of(["ann", "cy"]), raise)
+  expect map.default == 100 and map.get("zoe") == 100
+  expect map.exceptions == Map.of_pairs([("ann", 55), ("bob", 200), ("cy", 110)])
+}
+
+test "raising all but a few keys spares them, even one that had the default" {
+  var map = fees()
+  map.update_all(KeySet.everything_except(["bob", "cy"]), raise)
+  expect map.default == 110 and map.get("zoe") == 110
+  expect map.exceptions == Map.of_pairs([("ann", 55), ("bob", 200), ("cy", 100)])
+}
+
+test "raising the empty set changes nothing, and raising everything changes every fee" {
+  var map = fees()
+  map.update_all(KeySet.empty(), raise)
+  expect map == fees()
+  map.update_all(KeySet.everything(), raise)
+  expect map == DefaultMap.of(110, [("ann", 55), ("bob", 220)])
+}
+
+test "the set can be the map's own keys that pass a test" {
+  var map = fees()
+  map.update_all(map.keys_where(fee => fee > 100), fee => fee - 30)
+  expect map == DefaultMap.of(100, [("ann", 50), ("bob", 170)])
+  map.update_all(map.keys_where(fee => fee < 150), fee => fee + 5)
+  expect map == DefaultMap.of(105, [("ann", 55), ("bob", 170)])
+}
+
+test "raising a stack's base changes the fee beneath a deal, and not the deal" {
+  var stack = Stack.new(fees())
+  stack.put("deals", Layer.new())
+  stack.layer("deals").set("ann", 40)
+  stack.base.update_all(KeySet.everything_except(["bob"]), raise)
+  expect stack.get("ann") == 40 and stack.get("bob") == 200 and stack.get("zoe") == 110
+  stack.remove("deals")
+  expect stack.get("ann") == 55
+}
+
+test "a fee that's changed to the default stops being an exception, and isn't changed again" {
+  var map = fees()
+  map.update_all(KeySet.of(["ann", "cy"]), fee => 2 * fee)
+  expect map.exceptions == Map.of_pairs([("bob", 200), ("cy", 200)])
+}
+
+test "a spared fee that the new default meets stops being an exception" {
+  var map = fees()
+  map.update_all(KeySet.everything_except(["bob"]), fee => 2 * fee)
+  expect map.default == 200 and map.exceptions == Map.of_pairs([("ann", 100)])
+}
+
+data Refused { fee: Int }
+
+fn raise_unless(refused: Int, fee: Int) -> Int {
+  if fee == refused { fail Refused { fee } }
+  raise(fee)
+}
+
+test "a failure on any fee is passed on, and leaves every fee as it was" {
+  keys = each(KeySet<Text>.of(["ann", "cy", "bob"]), KeySet<Text>.everything_except(["dee"]))
+  refused = each(50, 100, 200)
+  var map = fees()
+  expect map.update_all(keys, fee => raise_unless(refused, fee)) fails Refused { fee: refused }
+  expect map == fees()
+}
+
+test "a fee that no key in the set has can't make the call fail" {
+  var map = fees()
+  map.update_all(KeySet.empty(), fee => fail Refused { fee })
+  map.update_all(KeySet.of(["ann", "bob"]), fee => raise_unless(100, fee))
+  map.update_all(KeySet.everything_except(["bob"]), fee => raise_unless(220, fee))
+  expect map == DefaultMap.of(110, [("ann", 60), ("bob", 220)])
+}
+
+test "a default that's changed to none is still asked about once" {
+  var limits = DefaultMap<Text, Int?>.of(10, [("ann", none)]), asked = 0
+  limits.update_all(KeySet.of(["ann", "bob", "cy"]), limit => {
+    asked += 1
+    if limit is none { some(1) } else { none }
+  })
+
+  expect limits == DefaultMap.of(10, [("ann", some(1)), ("bob", none), ("cy", none)])
+  expect asked == 2
+}
+
+test "a NaN default is asked about once, and a spared key keeps it" {
+  var rates = DefaultMap<Text, F64>.new(0.0 / 0.0), asked = 0
+  rates.update_all(KeySet.of(["ann", "bob"]), _ => {
+    asked += 1
+    1.0
+  })
+
+  expect asked == 1 and rates.exceptions == Map.of_pairs([("ann", 1.0), ("bob", 1.0)])
+  rates.update_all(KeySet.everything_except(["bob", "cy"]), _ => 2.0)
+  expect rates.get("ann") == 2.0 and rates.get("bob") == 1.0 and rates.get("cy").is_nan()
+}
