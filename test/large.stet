@@ -150,6 +150,60 @@ fn verify_maps(numbers: DefaultMap<Int, Int>, evens: DefaultMap<Int, Int>) {
   })
 }
 
+// Returns a map that gives the keys from 1 to a million their own numbers, and 0 to the rest.
+fn own_numbers() -> DefaultMap<Int, Int> {
+  DefaultMap.of(0, List.filled_by(size, n => (n + 1, n + 1)))
+}
+
+// A finite set mustn't make the call copy or walk the map, even so that a failure can undo it.
+fn verify_updating_sets() {
+  verify("update_all on one key at a time, within 10 seconds", () => {
+    start = Clock.monotonic()
+    var map = own_numbers()
+    for key in 1..=size { map.update_all(KeySet.of([key]), value => value + 1) }
+    map.get(1) == 2
+      and map.get(size) == size + 1
+      and map.get(0) == 0
+      and Clock.monotonic() - start < 10s
+  })
+
+  verify("update_all on a stack's base, with a function that can fail", () => {
+    var stack = two_empty_layers(), failures = 0
+    stack.base = own_numbers()
+    for key in 1..=size {
+      stack.base.update_all(KeySet.of([key]), value => {
+        if value % 2 == 0 { fail NoSuchLayer { name: "even" } }
+        0
+      }) catch _ {
+        failures += 1
+      }
+    }
+
+    failures == size / 2 and stack.base.exceptions.size == size / 2 and stack.get(2) == 2
+  })
+
+  verify("update_all on a set that was once large", () => {
+    var map = own_numbers(), keys = map.keys_where(value => value > 0)
+    for key in 2..=size { keys.remove(key) }
+    for _ in 0..size { map.update_all(keys, value => value + 1) }
+    map.get(1) == size + 1 and map.get(2) == 2
+  })
+
+  // Half of these keys are exceptions, and half have the default.
+  evens = KeySet.of(List.filled_by(size, n => 2 * (n + 1)))
+  verify("update_all on many keys", () => {
+    var map = own_numbers()
+    map.update_all(evens, value => value + 1)
+    map.exceptions.size == size + size / 2 and map.get(2) == 3 and map.get(2 * size) == 1
+  })
+
+  verify("update_all on all but many keys", () => {
+    var map = own_numbers()
+    map.update_all(evens.complement(), value => value + 1)
+    map.exceptions.size == size + size / 2 and map.get(3) == 4 and map.get(2 * size) == 0
+  })
+}
+
 // Half of the entries are dropped, and each key is listed twice.
 fn verify_building() {
   keys = List.filled_by(2 * size, n => n % size)
@@ -218,7 +272,7 @@ fn verify_single_keys_of_a_stack() {
 // Returns a stack whose base gives the keys from 1 to a million their own numbers, and whose nth
 // layer gives -1 to key n alone.
 fn one_layer_for_each_key(layers: Int) -> Stack<Int, Int> fails NoSuchLayer {
-  var stack = Stack.new(DefaultMap.of(0, List.filled_by(size, n => (n + 1, n + 1))))
+  var stack = Stack.new(own_numbers())
   for n in 1..=layers {
     stack.put("{n}", Layer.new())
     stack.layer("{n}").set(n, -1)
@@ -288,6 +342,7 @@ fn main() {
   verify_single_keys_of_a_map()
   verify_single_keys_of_a_set()
   verify_single_keys_of_a_stack()
+  verify_updating_sets()
   verify_building()
   verify_running_sets()
   verify_whole_stacks()

@@ -15,6 +15,8 @@ type Step =
   | set_default(Value)
   | set_only(List<Slot>, Value)
   | set_all_except(List<Slot>, Value)
+  | update_only(List<Slot>, [Value; 3])
+  | update_all_except(List<Slot>, [Value; 3])
   | map_values([Value; 3])
   | combine(Value, List<(Slot, Value)>, [[Value; 3]; 3])
   | regroup([Slot; 5], List<Slot>)
@@ -27,6 +29,9 @@ fn apply(edit map: DefaultMap<Int, Int>, step: Step) {
     :set_default(value) => map.set_default(value)
     :set_only(keys, value) => map.set_all(KeySet.of(keys.map(Int)), value)
     :set_all_except(keys, value) => map.set_all(KeySet.everything_except(keys.map(Int)), value)
+    :update_only(keys, rule) => map.update_all(KeySet.of(keys.map(Int)), value => Int(rule[value]))
+    :update_all_except(keys, rule) =>
+      map.update_all(KeySet.everything_except(keys.map(Int)), value => Int(rule[value]))
     :map_values(rule) => map = map.map_values(value => Int(rule[value]))
     :combine(default, pairs, rule) => {
       other = DefaultMap<Int, Int>.of(default, pairs.map(pair => (Int(pair.0), Int(pair.1))))
@@ -48,6 +53,8 @@ fn value_after(model: [Int], step: Step, key: Int) -> Int {
     :set_default(value) => if current == default { value } else { current }
     :set_only(keys, value) => if keys.map(Int).has(key) { value } else { current }
     :set_all_except(keys, value) => if keys.map(Int).has(key) { current } else { value }
+    :update_only(keys, rule) => if keys.map(Int).has(key) { rule[current] } else { current }
+    :update_all_except(keys, rule) => if keys.map(Int).has(key) { current } else { rule[current] }
     :map_values(rule) => rule[current]
     :combine(other_default, pairs, rule) =>
       rule[current][pairs.last_where(pair => pair.0 == key).map(pair => pair.1) else other_default]

@@ -17,6 +17,7 @@ type Step =
   | remove(Name)
   | edit_layer(Name, Edit)
   | set_base(Keys, Value)
+  | update_base(Keys, [Value; 3])
   | set_default(Value)
 
 fn Keys.key_set(self) -> KeySet<Int> {
@@ -45,6 +46,7 @@ fn apply(edit stack: Stack<Int, Int>, step: Step) fails NoSuchLayer {
     :remove(name) => stack.remove(name.name)
     :edit_layer(name, change) => edit_layer(edit stack.layer(name.name), change)
     :set_base(keys, value) => stack.base.set_all(keys.key_set(), value)
+    :update_base(keys, rule) => stack.base.update_all(keys.key_set(), value => Int(rule[value]))
     :set_default(value) => stack.base.set_default(value)
   }
 }
@@ -87,6 +89,9 @@ fn Model.apply(edit self, step: Step) -> Text? {
     }
     :set_base(keys, value) => for key in 0..=unnamed {
       if keys.has(key) { @base[key] = value }
+    }
+    :update_base(keys, rule) => for key in 0..=unnamed {
+      if keys.has(key) { @base[key] = rule[@base[key]] }
     }
     :set_default(value) =>
       @base = @base.map(each => if each == @base[unnamed] { value } else { each })
