@@ -223,42 +223,102 @@ pub fn DefaultMap.set_all(edit self, keys: KeySet<K>, take value: V) {
 // fails, the map is unchanged.
 pub fn DefaultMap.update_all<K, V, E>(edit self, keys: KeySet<K>, change: fn(V) -> V fails E)
     fails E {
-  match keys {
-    :only(members) => {
-      // Nothing is stored until every call of `change` has succeeded.
-      values = @changed_values(members, change)
-      for at, value in take values { @set(members.key_at(at), value) }
+  claim if succeeds {
+    every key: K {
+      @get(key) == if keys.has(key) { change((old self).get(key)) } else { (old self).get(key) }
     }
-    :all_except(spared) => {
-      var replacement = DefaultMap<K, V>.new(change(@default))
-      for key, value in @exceptions {
-        if not spared.has(key) { replacement.set(key, change(value)) }
-      }
+  } else {
+    identical(self, old self)
+  }
 
-      for key in spared { replacement.set(key, @get(key)) }
-      self = replacement
-    }
+  claim if succeeds {
+    @default == if keys is :all_except(_) { change(old @default) } else { old @default }
+  }
+
+  match keys {
+    :only(members) => @update_only(members, change)
+    :all_except(spared) => @update_all_except(spared, change)
   }
 }
 
-// Returns what `change` makes of each key's value, in the keys' order. The keys that have the
-// default share one call.
-fn DefaultMap.changed_values<K, V, E>(self, keys: Set<K>, change: fn(V) -> V fails E) -> List<V>
-    fails E {
-  var values = List<V>(), changed_default: V? = none
-  for key in keys {
-    if @exceptions.get(key) is some(value) {
-      values.push(change(value))
-    } else if changed_default is some(value) {
-      values.push(value)
-    } else {
-      value = change(@default)
-      changed_default = some(value)
-      values.push(value)
+// Does update_all's work for a finite set, without visiting the map's other keys.
+fn DefaultMap.update_only<K, V, E>(edit self, members: Set<K>, change: fn(V) -> V fails E) fails E {
+  claim if succeeds {
+    every key: K { not members.has(key) or change((old self).get(key)) succeeds }
+  }
+
+  claim if succeeds {
+    identical(@default, old @default) and every key: K {
+      @get(key) == if members.has(key) { change((old self).get(key)) } else { (old self).get(key) }
+    }
+  } else {
+    identical(self, old self)
+  }
+
+  // Nothing is stored until every call of `change` has succeeded.
+  var changed = Map<K, V>()
+  for key in members {
+    invariant every done: K {
+      changed.has(done) == (members.has(done) and not _rest.has(done) and @exceptions.has(done))
+    }
+
+    invariant every done: K {
+      if changed.has(done) { changed[done] == change(@get(done)) }
+    }
+
+    if @exceptions.get(key) is some(value) { changed[key] = change(value) }
+  }
+
+  with_default = members.filter(key => not @exceptions.has(key))
+  if not with_default.is_empty() {
+    value = change(@default)
+    for key in with_default {
+      invariant every done: K {
+        @get(done)
+          == if with_default.has(done) and not _rest.has(done) {
+            value
+          } else {
+            (old self).get(done)
+          }
+      }
+
+      @set(key, value)
     }
   }
 
-  values
+  spec before = self
+  for key, value in changed {
+    invariant every done: K {
+      @get(done)
+        == if changed.has(done) and not _rest.has(done) { changed[done] } else { before.get(done) }
+    }
+
+    @set(key, value)
+  }
+}
+
+// Does update_all's work for all but a few keys, by building the new map beside the old one.
+fn DefaultMap.update_all_except<K, V, E>(edit self, spared: Set<K>, change: fn(V) -> V fails E)
+    fails E {
+  claim if succeeds {
+    every key: K { spared.has(key) or change((old self).get(key)) succeeds }
+  }
+
+  claim if succeeds {
+    @default == change(old @default) and every key: K {
+      @get(key) == if spared.has(key) { (old self).get(key) } else { change((old self).get(key)) }
+    }
+  } else {
+    identical(self, old self)
+  }
+
+  var replacement = DefaultMap<K, V>.new(change(@default))
+  for key, value in @exceptions {
+    if not spared.has(key) { replacement.set(key, change(value)) }
+  }
+
+  for key in spared { replacement.set(key, @get(key)) }
+  self = replacement
 }
 
 // Returns a map from groups to the merged values of their keys. The keys that count are the

@@ -42,6 +42,14 @@ pub fn set_any_keys(edit map: Amounts, keys: KeySet<Int>, value: Int) {
   map.set_all(keys, value)
 }
 
+pub fn update_any_keys_by_any_rule(edit map: Amounts, keys: KeySet<Int>, rule: Amounts) {
+  claim every key: Int {
+    map.get(key) == if keys.has(key) { rule.get((old map).get(key)) } else { (old map).get(key) }
+  }
+
+  map.update_all(keys, value => rule.get(value))
+}
+
 pub fn regroup_by_any_rule(map: Amounts, groups: Amounts, rule: PairTable, keys: [Int]) -> Amounts {
   map.regroup(key => groups.get(key), (a, b) => rule.get((a, b)), including: keys)
 }
@@ -126,6 +134,24 @@ pub fn cap_fees(edit fees: DefaultMap<Text, Int>, cap: Int) {
   claim every name: Text { fees.get(name) == min((old fees).get(name), cap) }
 
   fees.set_all(fees.keys_where(fee => fee > cap), cap)
+}
+
+// A review that spares the charities never changes one's fee, even if that's the standard fee.
+pub fn review_all_but_charities(
+  edit fees: DefaultMap<Text, Int>,
+  charities: [Text],
+  rule: Amounts,
+) {
+  claim every name in charities { fees.get(name) == (old fees).get(name) }
+
+  fees.update_all(KeySet.everything_except(charities), fee => rule.get(fee))
+}
+
+// Changing nobody's fee leaves the map exactly as it was.
+pub fn updating_no_keys_changes_nothing(edit map: Amounts, rule: Amounts) {
+  claim map == old map
+
+  map.update_all(KeySet.empty(), value => rule.get(value))
 }
 
 // Nobody who's banned gets in, even if everyone was invited.

@@ -14,6 +14,19 @@ pub fn update_asks_once(edit map: Amounts, key: Int, rule: Amounts) {
   map.update(key, value => ask(rule, value))
 }
 
+pub fn updating_a_set_asks_about_the_default_once(
+  edit map: Amounts,
+  keys: KeySet<Int>,
+  rule: Amounts,
+) {
+  spec has_default = keys is :all_except(_)
+    or any key: Int { keys.has(key) and not (old map).exceptions.has(key) }
+
+  claim ask(value: old map.default).calls.size == if has_default { 1 } else { 0 }
+
+  map.update_all(keys, value => ask(rule, value))
+}
+
 pub fn mapping_asks_about_the_default_once(map: Amounts, rule: Amounts) -> Amounts {
   claim ask(value: map.default).calls.size == 1
   claim ask.calls.size == 1 + map.exceptions.size

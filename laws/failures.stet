@@ -30,6 +30,21 @@ pub fn a_failed_update_changes_nothing(
   map.update(key, value => rule.get(unless_refused(refused, value)))
 }
 
+pub fn a_failed_update_of_a_set_changes_nothing(
+  edit map: Amounts,
+  keys: KeySet<Int>,
+  rule: Amounts,
+  refused: KeySet<Int>,
+) {
+  claim fails
+    == ((keys is :all_except(_) and refused.has(old map.default))
+      or any key: Int { keys.has(key) and refused.has((old map).get(key)) })
+  claim if fails Refused { argument } { refused.has(argument) }
+  claim if fails { identical(map, old map) }
+
+  map.update_all(keys, value => rule.get(unless_refused(refused, value)))
+}
+
 pub fn mapping_passes_on_a_failure(map: Amounts, rule: Amounts, refused: KeySet<Int>) -> Amounts {
   claim fails == (refused.has(map.default) or any _, value in map.exceptions { refused.has(value) })
   claim if fails Refused { argument } { refused.has(argument) }
