@@ -36,6 +36,7 @@ K is any type that can be a Map's key, and V is any type that has `==`. Both hav
 | `get(key)` | Returns any key's value. |
 | `set(key, value)`, `update(key, change)`, `reset(key)` | Changes one key, or puts it back to the default. |
 | `set_all(keys, value)` | Changes every key in a KeySet. If that's all but a few, the value becomes the default. |
+| `update_all(keys, change)` | Gives every key in a KeySet what `change` makes of its value. If that's all but a few, the default is changed in the same way. |
 | `set_default(value)` | Changes every key that had the default. Exceptions that equal the new default are dropped, and follow it from then on. To keep one, put it in a layer. |
 | `map_values(change)` | Makes a map by changing every key's value. |
 | `combine(other, merge)` | Makes a map from two, key by key. All three may hold different types of value. |
@@ -56,6 +57,25 @@ It's a variant, `:only(Set<K>)` or `:all_except(Set<K>)`. Match on it to list or
 | `within(keys)` | Returns the finite set of the listed keys that are members. |
 
 A set's calls take time as a map's do. Maps and sets can be compared with `==`, and printed if what they hold can be.
+
+## Raising a whole set of fees
+`update_all` changes each key in a set by your function, whether it had the standard fee or a special one. Every other key keeps its fee, so one that's left out becomes an exception if the standard fee moves away from it.
+
+```stet
+import local/defaultmap { DefaultMap, KeySet }
+
+fn main() {
+  var fees = DefaultMap<Text, Int>.of(100, [("ann", 50)])
+  charities = KeySet<Text>.of(["cy"])
+  fees.update_all(charities.complement(), fee => fee + fee / 10)
+  Console.print("{fees}")  // 110 except Map { "ann": 55, "cy": 100 }
+
+  fees.update_all(KeySet.of(["ann", "bob"]), fee => fee - 5)
+  Console.print("{fees.get("ann")} {fees.get("bob")} {fees.default}")  // 50 105 110
+}
+```
+
+With a finite set, the default stays as it is, and the call takes time on average in proportion to the keys in that set, however many the map holds. Your function is asked once about each exception in the set, and once about the default if the set has keys that have it. If it fails, no key changes.
 
 ## Keeping a negotiated fee
 If ann has negotiated 5 and the standard fee becomes 5, a plain map forgets her deal, and she follows the standard from then on. Keep the deal in a layer, and it stays until you clear it. A sale can be a layer too, so that ending it brings the old fees back.
@@ -131,12 +151,14 @@ To make several edits, write `edit deals = stack.layer("deals")`, since a `var` 
 - Looking up any key in a combined map gives the same answer as looking it up in both and combining. `map_values` has the matching rule.
 - Complementing a set twice returns the original.
 - A new map has the values that it was given. An edit changes just the keys that it names, and a new default changes just the keys that had the old one.
+- After `update_all`, each key in the set has what your function makes of its old value, and every other key has the value that it had. The default is changed by your function if the set is all but a few, and otherwise stays.
 - `keys_where` returns exactly the keys that pass, and each set operation has exactly the right members.
 - Regrouping merges each exception and each included key once, into its own group. With `+` or `max` as the merge, a group that has such keys gets exactly their sum or their highest value.
 - `has` agrees with the list that you get by matching on a set.
 - A true from a question about whole sets, or from `==`, is right. If some key is unmentioned, so is a false. After `within`, both are right for the listed keys, and so is the way of comparing two maps that's given above.
 - `update` calls your function once. `map_values`, `keys_where` and `combine` call it once about the default, and as many more times as there are keys with an exception. `regroup` asks for no key's group unless it's an exception or is included.
 - Those five calls fail just when your function does, and pass on its failure. For `regroup`, that's only proved of `group_of`. A failed `update` changes nothing, and the others can't change the map at all.
+- `update_all` asks about the default once if the set is all but a few or has a key with the default, and otherwise not at all. It fails just when your function does on that default or on the value of a key in the set. It passes the failure on, and changes nothing.
 - A layer's edits change just the keys that they name, and `covered` returns exactly the keys that have a value. Layers that are `==` agree on every key, and if some key is unmentioned, layers that agree are `==`.
 - In a stack, a key has the value from the highest layer that covers it, or else from the base. `decider`, `decided_by` and `decided_by_base` say exactly which. The flattened map agrees on every key, and its default is the value of the keys that nothing mentions.
 - Editing the base changes no layer. Editing, putting in or removing a layer changes neither the base nor any other layer, and the others keep their order. A new name goes on top, and one that's in use keeps its place.
@@ -152,8 +174,9 @@ The claims about one call are on its method. proved.stet has the laws that span 
 
 ## What's only tested
 - Other types of key and value, including a layer's optional values, printing, and passing on the failure of `regroup`'s `merge`.
+- That `update_all` asks exactly once about each exception in the set.
 - That `regroup` asks for each counted key's group exactly once, and merges no more often than it must.
 - That the package works once it's installed. test/installed.sh adds it to a new project, checks that each example on this page prints what it shows and that an unhandled failure names the missing layer, and runs the tests in tests/ there.
-- How long calls take. test/large.stet makes each call about one key a million times on a large map, set or stack, joins a running set a million times, and runs the bulk calls on a million keys and on stacks of 100,000 layers, with a limit on CPU time. That catches a call that walks all the keys for each key, but not a small slowdown.
+- How long calls take. test/large.stet makes each call about one key a million times on a large map, set or stack, joins a running set a million times, calls `update_all` on a million sets of one key, and runs the bulk calls on a million keys and on stacks of 100,000 layers, with a limit on CPU time. That catches a call that walks all the keys for each key, but not a small slowdown.
 
 The tests also compare random runs of operations on a map and on a stack with plain lists, and try every pair of sets over three keys. No rule is left to a check at run time.
