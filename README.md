@@ -147,28 +147,41 @@ To make several edits, write `edit deals = stack.layer("deals")`, since a `var` 
 - **Values are compared with `==`.** So -0.0 reads back as 0.0 if that's the default, and a NaN is always stored, even if the default is NaN too. Such a key counts in `regroup`, doesn't follow `set_default` and is always among the `changes` between two maps, so use none and not NaN for a missing value.
 
 ## What's proved
+Maps:
 - No stored exception ever equals the default.
-- Looking up any key in a combined map gives the same answer as looking it up in both and combining. `map_values` has the matching rule.
-- Complementing a set twice returns the original.
-- A new map has the values that it was given. An edit changes just the keys that it names, and a new default changes just the keys that had the old one.
+- Looking up any key in a combined map gives the same answer as looking it up in both and combining. After `map_values`, every key has what your function makes of its value.
+- A new map has the values that it was given. An edit gives the keys that it names their new values, and changes no other key. A new default changes just the keys that had the old one.
 - After `update_all`, each key in the set has what your function makes of its old value, and every other key has the value that it had. The default is changed by your function if the set is all but a few, and otherwise stays.
+- Regrouping merges the value of each exception and each included key once, into its own group. With `+` or `max` as the merge, a group gets exactly their sum or the highest of them. A group with no such key gets the default.
+
+Sets, and comparing:
+- Complementing a set twice returns the original.
 - `keys_where` returns exactly the keys that pass, and each set operation has exactly the right members.
-- Regrouping merges each exception and each included key once, into its own group. With `+` or `max` as the merge, a group that has such keys gets exactly their sum or their highest value.
 - `has` agrees with the list that you get by matching on a set.
-- A true from a question about whole sets, or from `==`, is right. If some key is unmentioned, so is a false. After `within`, both are right for the listed keys, and so is the way of comparing two maps that's given above.
-- `update` calls your function once. `map_values`, `keys_where` and `combine` call it once about the default, and as many more times as there are keys with an exception. `regroup` asks for no key's group unless it's an exception or is included.
-- Those five calls fail just when your function does, and pass on its failure. For `regroup`, that's only proved of `group_of`. A failed `update` changes nothing, and the others can't change the map at all.
-- `update_all` asks about the default once if the set is all but a few or has a key with the default, and otherwise not at all. It fails just when your function does on that default or on the value of a key in the set. It passes the failure on, and changes nothing.
-- A layer's edits change just the keys that they name, and `covered` returns exactly the keys that have a value. Layers that are `==` agree on every key, and if some key is unmentioned, layers that agree are `==`.
+- When a question about whole sets, such as `is_empty`, says true, it's right. So is a true from `==` on sets, maps or layers. A false is right too, as long as there's some key that neither side lists.
+- For a type so small that every key may be listed, the ways of using `within` under "Things to know" give the right answer, true or false.
+
+The function that you pass:
+- `update` calls it once. `map_values`, `keys_where` and `combine` call it once about the default, and as many more times as there are keys with an exception.
+- `update_all` asks it about the default once if the set is all but a few or has a key with the default, and otherwise not at all.
+- `regroup` asks for no key's group unless it's an exception or is included.
+- `update`, `map_values`, `keys_where`, `combine` and `regroup` fail just when your function does. For `regroup`, that's only proved of `group_of`.
+- `update_all` fails just when your function fails on the value of a key in the set or, if the set is all but a few, on the default.
+- A call that fails passes on your function's failure, and leaves the map as it was.
+
+Layers and stacks:
+- A layer's edits set or clear the keys that they name, and change no other key. `covered` returns exactly the keys that have a value.
 - In a stack, a key has the value from the highest layer that covers it, or else from the base. `decider`, `decided_by` and `decided_by_base` say exactly which. The flattened map agrees on every key, and its default is the value of the keys that nothing mentions.
 - Editing the base changes no layer. Editing, putting in or removing a layer changes neither the base nor any other layer, and the others keep their order. A new name goes on top, and one that's in use keeps its place.
-- So a key that a layer decides keeps its value as the default changes, and putting in a new layer and then removing it leaves every value as it was.
-- A stack's call fails just when the name isn't there. It gives the name, and changes nothing.
+- A key that a layer decides keeps its value as the default changes. Putting in a new layer and then removing it leaves every value as it was.
+- `layer`, `remove` and `decided_by` fail just when the name isn't there. The failure has the name, and nothing changes.
 - The changes from one map to another cover exactly the keys whose values differ. Laid over the first map, they give the second.
 
 Where the proofs stop:
-- They're for Int keys and values. Where a call takes a function, they use one that reads an arbitrary table. Many say that two values are `==`, which isn't true of a NaN.
-- They're for calls that return or fail. No index or sum in the package's own code can panic, but your function may. The proofs rely on std's claims about Map and Set, and take it that regroup's two helpers return.
+- They're for Int keys and values. The code is the same for other types, but a rule that two values are the same doesn't hold for a NaN, which isn't `==` to itself.
+- They're for any function of yours whose answer depends only on its arguments, and not for one that counts its calls or reads a clock.
+- They're for calls that return or fail, and don't show that a call ends. No index or sum in the package's own code can panic, but your function may.
+- They rely on what Stet's standard library claims about Map and Set.
 
 The claims about one call are on its method. proved.stet has the laws that span several, and laws/ has those about your function's calls and failures, about regroup's totals, and about stacks.
 
