@@ -15,3 +15,22 @@ For the owner to decide. None breaks a rule in the spec or the README, but each 
 3. **Should a map or a set that was once large be cheap to copy?** With a million keys cut down to twenty, a copy of the map took 0.8 ms, so a million copies would take 14 minutes. A set's `complement` took about half as long. The README gives a way round it.
 4. **Should a map with optional values print?** `"{DefaultMap<Text, Int?>.new(none)}"` doesn't compile, though a `Map<Text, Int?>` prints, and the README advises none for a missing value.
 5. **Should `update_all` ask about a default that no key has?** With `DefaultMap.of(0, [(true, 1), (false, 2)])` and the set of everything, a function that refuses 0 makes the call fail, though no key has 0. The ticket asks for the default to change, and naming the keys in a finite set avoids it.
+
+## 2027-01-08, at d8b946a
+**No bug found.** This review looked where the one above didn't, again from a separate project that had added the package. It didn't recheck what README.md calls proved.
+
+What was tried:
+- A released build against plain lists, for 13,100 random steps over 300, 5,000 and 150,000 text keys. They joined sets of very different sizes, and checked every key after `combine`, `regroup`, `set_default`, a failing `update_all`, layer edits, `flatten`, `changes` and `decided_by`.
+- A user's own `stet prove`, `stet prove deps` and `stet release`, and a claim of the user's that rests on `update_all`.
+- Values with their own `==` or their own way of printing, a recursive type, nested optionals, `Frozen`, `Box`, `()`, and maps and sets that are constants. Printing 100,000 keys and a name of a million bytes.
+- A set joined with itself, a layer put back into its own stack, and editing a map through `get` or `exceptions.get`, which the compiler refuses.
+- A million calls whose function failed, which left the map as it was and used no more memory than 5,000. Eight tasks that edit one shared map and set.
+- Times at two sizes: a running set in a closure, a chain or a `catch`, or with an argument that fails; `set_default` on a map that was once large; and values that are large themselves. Adding and removing keys at the sizes where a table may grow.
+
+For the owner to decide, numbered on from the list above. None breaks a rule in the spec or the README:
+
+6. **Should `Layer.changes` be fast when the new default is large?** `before` gave each of 80,000 keys a set of that key alone, and `after` gave every key one set of all 80,000. `Layer.changes(before, after)` took 29 s, and 1.5 s for 20,000, though the answer is just one value for every key. The README's times count keys, and not the size of a value.
+7. **Should a program that says `must not panic` be able to join sets?** `stet release` refuses one that calls `union`, `intersection`, `difference`, `within`, `decided_by` or `decided_by_base`. It refuses the standard library's own `Set.intersection` at the same guard. No panic was seen, and `must only panic explicitly` is accepted.
+8. **Should a text default be quoted when a map is printed?** Its exceptions are. `DefaultMap<Text, Text>.of("", [("a", "b")])` prints as ` except Map { "a": "b" }`, and a line break in the default is printed as it is.
+9. **Should a map or a set be savable as JSON?** A record that holds a `DefaultMap` or a `KeySet` can't be `json.Json`, so a user has to save the parts and rebuild it.
+10. **Should removing the top layer be fast?** Removing 100,000 layers from the top down took 18 s, and 25,000 took 0.9 s. The README does say that each `remove` takes time in proportion to the layers.
