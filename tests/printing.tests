@@ -5,6 +5,21 @@ test "a map prints its default and its exceptions" {
   expect "{DefaultMap<Text, Int>.new(5)}" == "5 everywhere"
 }
 
+test "a default that's a text or a character is quoted and escaped" {
+  expect "{DefaultMap<Text, Text>.of("", [("ann", "gold")])}" == `"" except Map { "ann": "gold" }`
+  expect "{DefaultMap<Text, Text>.new("")}" == `"" everywhere`
+  expect "{DefaultMap<Text, Text>.new("5")}" == `"5" everywhere`
+  expect "{DefaultMap<Text, Text>.new("[x]")}" == `"[x]" everywhere`
+  expect "{DefaultMap<Text, Char>.of('a', [("ann", 'b')])}" == `'a' except Map { "ann": 'b' }`
+  expect "{DefaultMap<Text, Text>.of("a\nb", [("ann", "c\nd")])}"
+    == `"a\nb" except Map { "ann": "c\nd" }`
+}
+
+test "a default that's a list keeps its brackets" {
+  expect "{DefaultMap<Text, List<Text>>.new(["x"])}" == `["x"] everywhere`
+  expect "{DefaultMap<Text, List<Text>>.new([])}" == "[] everywhere"
+}
+
 test "a set says whether its list is what's in or what's out" {
   expect "{KeySet.of([1, 2])}" == "only [1, 2]"
   expect "{KeySet<u8>.of([65])}" == "only [65]"
