@@ -20,6 +20,48 @@ test "a default that's a list keeps its brackets" {
   expect "{DefaultMap<Text, List<Text>>.new([])}" == "[] everywhere"
 }
 
+// Checks that a value prints the same as a default as it does as an exception. `other` has to
+// differ from it.
+fn expect_same_in_both_places<V: Equal + Owned + Copy + Shown>(value: V, other: V) {
+  (_, listed) = "{DefaultMap.of(other, [(0, value)]).exceptions}".cut_text("0: ")
+  as_exception = (listed else panic("no exception")).trim_suffix(" }")
+  expect "{DefaultMap<Int, V>.new(value)}" == "{as_exception} everywhere"
+
+  map = DefaultMap.of(value, [(0, other)])
+  expect "{map}" == "{as_exception} except {map.exceptions}"
+}
+
+type Plan = distinct Text
+type Offer = nothing | gift(Text)
+
+data Coupon { code: Text }
+
+Coupon is Shown {
+  fn text(self) -> Text { "<{@code}>" }
+}
+
+test "any text prints the same as a default and as an exception, whatever holds it" (drawn: Text) {
+  text: Text = each(drawn, "", "[x]", "Map \{ 0: x }", `a"\b`, "a\nb", "é", "long".repeat(1000))
+  other: Text = "{text}!"
+  expect_same_in_both_places(text, other)
+  expect_same_in_both_places(Plan(text), Plan(other))
+  expect_same_in_both_places(Box.of(text), Box.of(other))
+  expect_same_in_both_places(Frozen.of(text), Frozen.of(other))
+  expect_same_in_both_places<List<Text>>([text], [])
+  expect_same_in_both_places((text, 0), (text, 1))
+  expect_same_in_both_places(Offer.gift(text), Offer.nothing)
+  expect_same_in_both_places(Coupon { code: text }, Coupon { code: other })
+  expect_same_in_both_places(KeySet.of([text]), KeySet.empty())
+  expect_same_in_both_places(DefaultMap<Int, Text>.new(text), DefaultMap<Int, Text>.new(other))
+}
+
+test "so does any character or number" (char: Char, ascii: Ascii, byte: u8, number: F64) {
+  expect_same_in_both_places<Char>(char, if char == 'a' { 'b' } else { 'a' })
+  expect_same_in_both_places<Ascii>(ascii, if ascii == 0 { 1 } else { 0 })
+  expect_same_in_both_places(byte, ~byte)
+  expect_same_in_both_places(number, if number == 0.0 { 1.0 } else { 0.0 })
+}
+
 test "a set says whether its list is what's in or what's out" {
   expect "{KeySet.of([1, 2])}" == "only [1, 2]"
   expect "{KeySet<u8>.of([65])}" == "only [65]"
