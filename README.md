@@ -56,7 +56,7 @@ It's a variant, `:only(Set<K>)` or `:all_except(Set<K>)`. Match on it to list or
 | `is_empty()`, `is_everything()`, `is_subset_of(other)`, `is_disjoint_from(other)` | Asks about a whole set. |
 | `within(keys)` | Returns the finite set of the listed keys that are members. |
 
-A set's calls take time as a map's do. Maps and sets can be compared with `==`, and printed if what they hold can be.
+A set's calls take time as a map's do. Maps and sets can be compared with `==`, and printed if what they hold can be. A map's default prints just as it would among the exceptions, as in `"" except Map { "ann": "gold" }`.
 
 ## Raising a whole set of fees
 `update_all` changes each key in a set by your function, whether it had the standard fee or a special one. Every other key keeps its fee, so one that's left out becomes an exception if the standard fee moves away from it.

@@ -37,8 +37,15 @@ DefaultMap is Equal
 // Prints as "5 except Map { 1: 9 }", or as "5 everywhere".
 pub DefaultMap<K: Key + Owned + Copy + Shown, V: Equal + Owned + Copy + Shown> is Shown {
   fn text(self) -> Text {
-    if @exceptions.is_empty() { "{@default} everywhere" } else { "{@default} except {@exceptions}" }
+    default = as_in_a_map(@default)
+    if @exceptions.is_empty() { "{default} everywhere" } else { "{default} except {@exceptions}" }
   }
+}
+
+// Returns a value's text as a Map prints it. Alone, a text or a character would have no quotes or
+// escapes. A list wouldn't do in place of the Map, since one of Ascii prints as text.
+internal fn as_in_a_map<V: Owned + Copy + Shown>(value: V) -> Text {
+  "{Map.of_pairs([(0, value)])}".trim_prefix("Map \{ 0: ").trim_suffix(" }")
 }
 
 // Returns a map in which every key has the same value.

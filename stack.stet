@@ -1,6 +1,6 @@
 // A map with named layers of overrides above it.
 
-import ./defaultmap { DefaultMap, KeySet }
+import ./defaultmap { DefaultMap, KeySet, as_in_a_map }
 import ./layer { Layer }
 
 // A key has its value from the highest layer that covers it, or else from the base.
@@ -23,9 +23,7 @@ pub Decider is Shown {
   fn text(self) -> Text {
     match self {
       :base => "base"
-
-      // A list quotes and escapes its text just as a map does.
-      :layer(name) => "layer({"{[name]}".trim_prefix("[").trim_suffix("]")})"
+      :layer(name) => "layer({as_in_a_map(name)})"
     }
   }
 }
