@@ -27,6 +27,7 @@ None. The owner has decided the four that were open:
 17. After I change a set of keys by a function, each key in the set has what the function makes of its old value, and every other key has the value that it had, even keys that nothing mentions.
 18. Changing a finite set of keys by a function takes time on average in proportion to the keys in that set, however many the map holds. With the other kind of set, it takes time in proportion to the keys that are stored or listed.
 19. A map's default prints exactly as the same value does among its exceptions.
+20. A program that must not panic can make any of the package's calls and still be released, if its own code can't panic.
 
 ## Other rules
 - A `Decider` prints as data, like a map or a set, so `Log.line` and `Console.line` quote and escape it as a whole. `Console.print` doesn't.

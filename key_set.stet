@@ -80,7 +80,7 @@ pub fn KeySet.union(take self, other: KeySet<K>) -> KeySet<K> {
     (:only(a), :only(b)) => :only(a.union(b))
     (:only(a), :all_except(b)) => :all_except(b.difference(a))
     (:all_except(a), :only(b)) => :all_except(without(a, b))
-    (:all_except(a), :all_except(b)) => :all_except(a.intersection(b))
+    (:all_except(a), :all_except(b)) => :all_except(in_both(a, b))
   }
 }
 
@@ -90,7 +90,7 @@ pub fn KeySet.intersection(self, other: KeySet<K>) -> KeySet<K> {
   claim every key: K { result.has(key) == (@has(key) and other.has(key)) }
 
   match (self, other) {
-    (:only(a), :only(b)) => :only(a.intersection(b))
+    (:only(a), :only(b)) => :only(in_both(a, b))
     (:only(a), :all_except(b)) => :only(a.difference(b))
     (:all_except(a), :only(b)) => :only(b.difference(a))
     (:all_except(a), :all_except(b)) => :all_except(a.union(b))
@@ -105,7 +105,7 @@ pub fn KeySet.difference(take self, other: KeySet<K>) -> KeySet<K> {
 
   match (take self, other) {
     (:only(a), :only(b)) => :only(without(a, b))
-    (:only(a), :all_except(b)) => :only(a.intersection(b))
+    (:only(a), :all_except(b)) => :only(in_both(a, b))
     (:all_except(a), :only(b)) => :all_except(a.union(b))
     (:all_except(a), :all_except(b)) => :only(b.difference(a))
   }
@@ -135,6 +135,39 @@ fn without<K: Key + Owned + Copy>(take keys: Set<K>, removed: Set<K>) -> Set<K> 
   var kept = keys
   for key in removed { kept.swap_remove(key) }
   kept
+}
+
+// Like Set.intersection, which a program that must not panic can't call. The keys are in a's order,
+// and the time depends on the smaller set.
+fn in_both<K: Key + Owned + Copy>(a: Set<K>, b: Set<K>) -> Set<K> {
+  claim every key: K { result.has(key) == (a.has(key) and b.has(key)) }
+
+  // Unless a is much the larger, visiting all of it costs less than sorting by its positions.
+  var found = List<(Int, K)>()
+  if a.size / 4 <= b.size {
+    for at, key in a {
+      invariant every done: K {
+        found.any(pair => pair.1 == done) == (a.has(done) and b.has(done) and not _rest.has(done))
+      }
+
+      if b.has(key) { found.push((at, key)) }
+    }
+  } else {
+    for key in b {
+      invariant every done: K {
+        found.any(pair => pair.1 == done) == (a.has(done) and b.has(done) and not _rest.has(done))
+      }
+
+      if a.position(key) is some(at) { found.push((at, key)) }
+    }
+
+    found.sort_by_int(((at, _)) => at)
+  }
+
+  var both = Set<K>()
+  both.reserve(found.size)
+  for (_, key) in take found { both.put(key) }
+  both
 }
 
 fn in_just_one<K: Key + Owned + Copy>(take a: Set<K>, b: Set<K>) -> Set<K> {

@@ -101,6 +101,19 @@ fn verify_running_sets() {
   }
 }
 
+// The large set mustn't be walked, whichever side it's on.
+fn verify_small_intersections() {
+  verify("intersect a large set with sets of one key", () => {
+    large = KeySet.of(List.filled_by(size, n => n))
+    for key in 0..size {
+      one = KeySet.of([key])
+      if large.intersection(one) != one or one.intersection(large) != one { return false }
+    }
+
+    true
+  })
+}
+
 fn verify_maps(numbers: DefaultMap<Int, Int>, evens: DefaultMap<Int, Int>) {
   verify("combine", () => numbers.combine(evens, (a, b) => a - b).exceptions.size == size)
   verify("map_values and ==", () => numbers.map_values(value => value * value) == numbers)
@@ -345,6 +358,7 @@ fn main() {
   verify_updating_sets()
   verify_building()
   verify_running_sets()
+  verify_small_intersections()
   verify_whole_stacks()
 
   numbers = multiples_of(1)

@@ -98,6 +98,14 @@ test "joining a long list with a short one gets every key right, and changes nei
   }
 }
 
+test "an intersection lists its keys as Set's does, whichever set is larger" (few: List<u8>) {
+  many = List.filled_by(128, n => u8(254 - 2 * n))
+  for (a, b) in [(many, few), (few, many)] {
+    expect KeySet.of(a).intersection(KeySet.of(b)) is :only(both)
+      and both.keys() == Set.of(a).intersection(Set.of(b)).keys()
+  }
+}
+
 test "a set can be joined with itself" {
   bits = u8(each(0..16))
   var set = set_from(bits)
