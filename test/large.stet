@@ -245,6 +245,19 @@ fn verify_sets(a: KeySet<Int>, b: KeySet<Int>) {
   })
 }
 
+fn verify_sharing_every_document() {
+  verify("changes when 80,000 users get all 80,000 documents, within 10 seconds", () => {
+    start = Clock.monotonic()
+    numbers = List.filled_by(80_000, n => n + 1)
+    before = DefaultMap.of(Set<Int>(), numbers.map(n => (n, Set.of([n]))))
+    after = DefaultMap<Int, Set<Int>>.new(Set.of(numbers))
+    changes = Layer.changes(before, after)
+    changes.covered().is_everything()
+      and [0, 1, 80_000].all(user => changes.get(user) == after.default)
+      and Clock.monotonic() - start < 10s
+  })
+}
+
 // Returns a stack that's 0 everywhere, under the empty layers "a" and "b".
 fn two_empty_layers() -> Stack<Int, Int> {
   var stack = Stack.new(DefaultMap<Int, Int>.new(0))
@@ -360,6 +373,7 @@ fn main() {
   verify_running_sets()
   verify_small_intersections()
   verify_whole_stacks()
+  verify_sharing_every_document()
 
   numbers = multiples_of(1)
   evens = multiples_of(2)

@@ -18,6 +18,25 @@ test "a change of default covers everything except the keys that keep their valu
   for map in [before, after] { expect Layer.changes(map, map).covered().is_empty() }
 }
 
+test "the changes between maps of lists leave out the keys that already had the new value" {
+  before = DefaultMap<Text, List<Text>>.of([], [("ann", ["a"]), ("bob", ["a", "b"])])
+  after = DefaultMap<Text, List<Text>>.of(["a", "b"], [("cy", []), ("di", ["b"])])
+  changes = Layer.changes(before, after)
+  expect "{changes.covered()}" == `everything except ["bob", "cy"]`
+  for name in ["ann", "zoe"] { expect changes.get(name) == after.default }
+  expect changes.get("di") is some(["b"])
+}
+
+test "letting each of 80,000 users see all 80,000 documents is one change, and is quick to find" {
+  set_time_limit(30s)
+  numbers = List.filled_by(80_000, n => n + 1)
+  before = DefaultMap.of(Set<Int>(), numbers.map(n => (n, Set.of([n]))))
+  after = DefaultMap<Int, Set<Int>>.new(Set.of(numbers))
+  changes = Layer.changes(before, after)
+  expect changes.covered().is_everything()
+  for user in [0, 1, 80_000] { expect changes.get(user) == after.default }
+}
+
 test "a key that has NaN in both maps counts as changed" {
   rates = DefaultMap<Text, F64>.of(1.0, [("ann", 0.0 / 0.0)])
   expect Layer.changes(rates, rates).covered() == KeySet.of(["ann"])
