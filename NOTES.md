@@ -28,8 +28,10 @@ None. The owner has decided the four that were open:
 18. Changing a finite set of keys by a function takes time on average in proportion to the keys in that set, however many the map holds. With the other kind of set, it takes time in proportion to the keys that are stored or listed.
 19. A map's default prints exactly as the same value does among its exceptions.
 20. A program that must not panic can make any of the package's calls and still be released, if its own code can't panic.
+21. Finding the changes between two maps doesn't copy a large default for each key, unless the answer has to list that key.
 
 ## Other rules
 - A `Decider` prints as data, like a map or a set, so `Log.line` and `Console.line` quote and escape it as a whole. `Console.print` doesn't.
 - Changing a finite set of keys by a function leaves the default as it is. With a set that's everything except a few, the default becomes what the function makes of it.
 - Rule 8 covers that call too. A failure changes no key of the set, and the set's keys that have the default share one answer, even if the set lists them. The function isn't asked about a value that only keys outside the set have.
+- Rule 21 holds for a default that's a NaN or holds one, too. The changes cover the keys that go to it without listing them, so flattening doesn't make them exceptions.

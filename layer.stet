@@ -23,9 +23,43 @@ pub fn Layer.changes(before: DefaultMap<K, V>, after: DefaultMap<K, V>) -> Layer
     result.get(key) == if before.get(key) == after.get(key) { none } else { some(after.get(key)) }
   }
 
-  Layer {
-    overrides: before.combine(after, (was, now) => if was == now { none } else { some(now) }),
+  // `combine` would copy the new default for each key that goes to it, only to drop the copy.
+  var overrides = DefaultMap<K, V?>.new(override_for(before.default, after.default))
+  for key, was in before.exceptions {
+    invariant every done: K {
+      overrides.get(done)
+        == if before.exceptions.has(done) and not _rest.has(done) {
+          override_for(before.get(done), after.get(done))
+        } else {
+          overrides.default
+        }
+    }
+
+    if after.exceptions.get(key) is some(now) {
+      overrides.set(key, override_for(was, now))
+    } else if was == after.default {
+      overrides.set(key, none)
+    } else if overrides.default is none {
+      overrides.set(key, some(after.default))
+    }
   }
+
+  for key, now in after.exceptions {
+    invariant every done: K {
+      if before.exceptions.has(done) or not _rest.has(done) {
+        overrides.get(done) == override_for(before.get(done), after.get(done))
+      }
+    }
+
+    if not before.exceptions.has(key) { overrides.set(key, override_for(before.default, now)) }
+  }
+
+  Layer { overrides }
+}
+
+// Returns what a layer has to give a key to turn one value into another.
+fn override_for<V: Equal + Owned + Copy>(was: V, now: V) -> V? {
+  if was == now { none } else { some(now) }
 }
 
 // Returns the value that the layer gives a key, or none if it doesn't cover the key.

@@ -42,6 +42,14 @@ test "a key that has NaN in both maps counts as changed" {
   expect Layer.changes(rates, rates).covered() == KeySet.of(["ann"])
 }
 
+test "a key that goes to a new default of NaN is covered, and isn't made an exception" {
+  before = DefaultMap<Text, F64>.of(1.0, [("ann", 2.0)])
+  var stack = Stack.new(before)
+  stack.put("changes", Layer.changes(before, DefaultMap.new(0.0 / 0.0)))
+  expect stack.layer("changes").covered().is_everything() and stack.get("ann").is_nan()
+  expect stack.flatten().exceptions.is_empty()
+}
+
 // Returns a map with any default, and any values for the keys 0 and 1. A value may be missing.
 fn any_map() -> DefaultMap<Int, Bool?> {
   values: List<Bool?> = [none, false, true]
