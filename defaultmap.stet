@@ -214,11 +214,18 @@ pub fn DefaultMap.set_all(edit self, keys: KeySet<K>, take value: V) {
 
   claim @default == if keys is :all_except(_) { old value } else { old @default }
 
+  // Asking this once saves copying a large default for each key, only for `set` to drop the copy.
+  is_default = value == @default
   match keys {
-    :only(members) => for key in members { @set(key, value) }
+    :only(members) => for key in members {
+      if is_default { @reset(key) } else { @set(key, value) }
+    }
     :all_except(spared) => {
       var replacement = DefaultMap<K, V>.new(value)
-      for key in spared { replacement.set(key, @get(key)) }
+      for key in spared {
+        if not is_default or @exceptions.has(key) { replacement.set(key, @get(key)) }
+      }
+
       self = replacement
     }
   }

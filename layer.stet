@@ -130,8 +130,11 @@ internal fn Layer.lay_over(self, edit map: DefaultMap<K, V>) {
       if override is some(value) { map.set(key, value) }
     }
     some(default) => {
+      is_same_default = default == map.default
       var replacement = DefaultMap<K, V>.new(default)
       for key, override in @overrides.exceptions {
+        // A key that keeps the default won't be stored, so a large one isn't copied for it.
+        if is_same_default and override is none and not map.exceptions.has(key) { continue }
         replacement.set(key, override else map.get(key))
       }
 
