@@ -1,7 +1,9 @@
 # Notes
 
 ## Open questions
-None. The owner has decided the four that were open:
+**Should a map of optional values print whole, if some programs then stop building?** For now it doesn't, and the README gives a way round. Printing needs `V: Shown`, which an optional isn't. A trait of the package's own can stand in for that and keep the printed form, but it rests on Stet's experimental `every` blocks, and a user's generic function that prints a map with `V: Shown` would be refused until it asked for the new trait.
+
+The owner has decided these:
 - **Regrouping counts the exceptions and any listed keys.** A group with neither has the default. So if the default is 5, a key that was set to 5 adds nothing to a sum unless it's listed.
 - **A plain map's exception that equals a new default follows it from then on.** Changing the default back doesn't restore it. A layer is the way to keep such a value.
 - **Questions about a whole set, and `==`, assume a key that nobody has named,** for layers too. So "every day except these seven" isn't called empty, and the caller gets exact answers by naming all the keys to `within`.

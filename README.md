@@ -56,7 +56,7 @@ It's a variant, `:only(Set<K>)` or `:all_except(Set<K>)`. Match on it to list or
 | `is_empty()`, `is_everything()`, `is_subset_of(other)`, `is_disjoint_from(other)` | Asks about a whole set. |
 | `within(keys)` | Returns the finite set of the listed keys that are members. |
 
-A set's calls take time as a map's do. Maps and sets can be compared with `==`, and printed if what they hold can be. A map's default prints just as it would among the exceptions, as in `"" except Map { "ann": "gold" }`.
+A set's calls take time as a map's do. Maps and sets can be compared with `==`, and printed if each key and value could be printed by itself, which an optional can't. A map's default prints just as it would among the exceptions, as in `"" except Map { "ann": "gold" }`.
 
 ## Raising a whole set of fees
 `update_all` changes each key in a set by your function, whether it had the standard fee or a special one. Every other key keeps its fee, so one that's left out becomes an exception if the standard fee moves away from it.
@@ -144,7 +144,16 @@ To make several edits, write `edit deals = stack.layer("deals")`, since a `var` 
 - **A running set is updated in place, except by `intersection`.** `all = all.union(more)` takes time in proportion to what `more` lists, and so do `difference` and `symmetric_difference`. If you use the first set again, those three may copy it. `intersection` may copy the whole list of a set that's all but some keys, so to narrow one many times, write `all = all.difference(more.complement())`.
 - **Removing keys one at a time doesn't shrink the hash table,** just as with Map and Set, and a copy gets a table of the same size. So if a set once listed a million keys and now lists twenty, `complement` and the operations that join two sets may still pay to copy the large table. If that matters, match on `edit set` and call its list's `shrink_to_fit()`. Copying a map has the same cost, and `map = map.map_values(value => value)` gives it a table that fits.
 - **`update` builds a new value,** so that a failure can leave the old one. If the value is a list, adding one item copies it all. To gather many items, use `regroup`.
-- **Values are compared with `==`.** So -0.0 reads back as 0.0 if that's the default, and a NaN is always stored, even if the default is NaN too. Such a key counts in `regroup`, doesn't follow `set_default` and is always among the `changes` between two maps, so use none and not NaN for a missing value.
+- **Values are compared with `==`.** So -0.0 reads back as 0.0 if that's the default, and a NaN is always stored, even if the default is NaN too. Such a key counts in `regroup`, doesn't follow `set_default` and is always among the `changes` between two maps, so use none and not NaN for a missing value. A map whose values are optional can't be printed whole, since Stet doesn't print an optional by itself. Print its default and exceptions as a pair:
+
+```stet
+import local/defaultmap { DefaultMap }
+
+fn main() {
+  ages = DefaultMap<Text, Int?>.of(none, [("ann", 5)])
+  Console.print("{(ages.default, ages.exceptions)}")  // (none, Map { "ann": some(5) })
+}
+```
 
 ## What's proved
 Maps:
