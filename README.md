@@ -75,7 +75,7 @@ fn main() {
 }
 ```
 
-With a finite set, the default stays as it is, and the call takes time on average in proportion to the keys in that set, however many the map holds. Your function is asked once about each exception in the set, and once about the default if the set has keys that have it. If it fails, no key changes.
+With a finite set, the default stays as it is, and the call takes time on average in proportion to the keys in that set, however many the map holds. That leaves out the time to build each new value: as with `update`, adding one item to a key's list copies the whole list. Your function is asked once about each exception in the set, and once about the default if the set has keys that have it. If it fails, no key changes.
 
 ## Keeping a negotiated fee
 If ann has negotiated 5 and the standard fee becomes 5, a plain map forgets her deal, and she follows the standard from then on. Keep the deal in a layer, and it stays until you clear it. A sale can be a layer too, so that ending it brings the old fees back.
@@ -143,7 +143,7 @@ To make several edits, write `edit deals = stack.layer("deals")`, since a `var` 
 - **Questions about a whole set, and `==`, assume that some key is never mentioned.** A true is always right. But if a type is so small that all of its values get listed, a false may not be: `KeySet.everything_except([true, false]).is_empty()` is false. For such a type, narrow each set first, as in `set.within(Day.all).is_empty()`, and ask that of the complement in place of `is_everything()`. Two maps agree if `a.combine(b, (x, y) => x != y).keys_where(differs => differs).within(Day.all).is_empty()`. The same goes for layers, and for the sets that layers and stacks return. Lookups, membership and the operations that return sets need no such care.
 - **A running set is updated in place, except by `intersection`.** `all = all.union(more)` takes time in proportion to what `more` lists, and so do `difference` and `symmetric_difference`. If you use the first set again, those three may copy it. `intersection` may copy the whole list of a set that's all but some keys, so to narrow one many times, write `all = all.difference(more.complement())`.
 - **Removing keys one at a time doesn't shrink the hash table,** just as with Map and Set, and a copy gets a table of the same size. So if a set once listed a million keys and now lists twenty, `complement` and the operations that join two sets may still pay to copy the large table. If that matters, match on `edit set` and call its list's `shrink_to_fit()`. Copying a map has the same cost, and `map = map.map_values(value => value)` gives it a table that fits.
-- **`update` builds a new value,** so that a failure can leave the old one. If the value is a list, adding one item copies it all. To gather many items, use `regroup`.
+- **`update` and `update_all` build new values,** so that a failure can leave the old ones. If a value is a list, adding one item by either call copies it all, so adding items one at a time takes time in proportion to the square of their number. To gather many items, use `regroup`.
 - **Values are compared with `==`.** So -0.0 reads back as 0.0 if that's the default, and a NaN is always stored, even if the default is NaN too. Such a key counts in `regroup`, doesn't follow `set_default` and is always among the `changes` between two maps, so use none and not NaN for a missing value. A map whose values are optional can't be printed whole, since Stet doesn't print an optional by itself. Print its default and exceptions as a pair:
 
 ```stet
