@@ -8,6 +8,9 @@ The owner has decided these:
 - **A plain map's exception that equals a new default follows it from then on.** Changing the default back doesn't restore it. A layer is the way to keep such a value.
 - **Questions about a whole set, and `==`, assume a key that nobody has named,** for layers too. So "every day except these seven" isn't called empty, and the caller gets exact answers by naming all the keys to `within`.
 - **A NaN isn't the same as a NaN.** Values are compared with `==`, so a NaN is stored even if the default is NaN, and the changes between two maps cover a key that has NaN in both.
+- **A running intersection, a copy of a map that was once large, and removing a layer keep the costs that the README gives.** So does adding to a list by `update` or `update_all`.
+- **Changing everything except a few keys asks about the default,** even if the key type is so small that no key has it.
+- **Maps and sets aren't saved as JSON directly.**
 
 ## Rules that must always hold
 1. No stored exception ever equals the default.
