@@ -200,6 +200,6 @@ The claims about one call are on its method. proved.stet has the laws that span 
 - That `regroup` asks for each counted key's group exactly once, and merges no more often than it must.
 - That the package works once it's installed. test/installed.sh adds it to a new project, checks that each example on this page prints what it shows and that an unhandled failure names the missing layer, and runs the tests in tests/ there.
 - That a program that says `must not panic` can make any of the package's calls and still be released, if its own code can't panic. test/released.sh releases one that makes every call, with five pairs of key and value types. Your own release proves it for yours.
-- How long calls take. test/large.stet makes each call about one key a million times on a large map, set or stack, joins a running set a million times, calls `update_all` on a million sets of one key, and runs the bulk calls on a million keys and on stacks of 100,000 layers, with limits on CPU time and memory. It also checks that `changes`, `set_all` and `flatten` don't copy a large default for keys that won't store it. Those catch a call that walks all the keys for each key, but not a small slowdown.
+- How long calls take. test/large.stet makes each call about one key a million times on a large map, set or stack, joins a running set a million times, calls `update_all` on a million sets of one key, and runs the bulk calls on a million keys and on stacks of 100,000 layers, with a limit on CPU time. That catches a call that walks all the keys for each key, but not a small slowdown. tests/large_defaults.tests checks in the same way that `changes`, `set_all` and `flatten` don't copy a large default for keys that won't store it.
 
 The tests also compare random runs of operations on a map and on a stack with plain lists, and try every pair of sets over three keys. No rule is left to a check at run time.

@@ -6,8 +6,7 @@ const size = 1_000_000
 const many_layers = 100_000
 
 // Each check needs about a second at most, and would need many minutes if it took quadratic time.
-// One that stored a large value for each key would fill the machine's memory sooner than that.
-const limits = tasks.Limits { cpu: :total(30s), memory: 4 << 30 }
+const limits = tasks.Limits { cpu: :total(30s) }
 
 fn verify(what: Str, is_right: fn() -> Bool fails NoSuchLayer) {
   start = Clock.monotonic()
@@ -259,66 +258,6 @@ fn verify_sharing_every_document() {
   })
 }
 
-// The large values hold a million numbers, and differ only in the last. One never equals itself.
-type Weight = small | large | other_large | large_with_nan
-
-fn value_of(weight: Weight) -> List<F64> {
-  match weight {
-    :small => []
-    :large => List.filled(size, 0.0) + [1.0]
-    :other_large => List.filled(size, 0.0) + [2.0]
-    :large_with_nan => List.filled(size, 0.0) + [0.0 / 0.0]
-  }
-}
-
-// Returns a map with this default, in which each of the keys has a small value of its own.
-fn with_own_values(default: Weight, keys: [Int]) -> DefaultMap<Int, List<F64>> {
-  DefaultMap.of(value_of(default), keys.map(key => (key, [F64(key)].list())))
-}
-
-// A large default mustn't be copied for each key, unless the answer has to list it for that key.
-fn verify_changes_with_large_defaults() {
-  many = List.filled_by(size / 10, n => n)
-  for was in Weight.all {
-    for now in Weight.all {
-      // Keys that go back to a default that hasn't changed do have to be listed with it.
-      is_same = value_of(was) == value_of(now)
-      reset = if is_same and now != :small { 10 } else { many.size }
-
-      verify("changes from a {was} default to a {now} one", () => {
-        // Some keys are exceptions only before, some in both maps, and some only after.
-        before = with_own_values(was, many[..reset] + many.map(n => size + n))
-        after = with_own_values(now, many.map(n => size + n) + many.map(n => 2 * size + n))
-        changes = Layer.changes(before, after)
-        changes.get(0)?.size == after.default.size
-          and changes.get(size) is none
-          and changes.get(2 * size) == after.get(2 * size)
-          and (changes.get(-1) is none) == is_same
-      })
-    }
-  }
-}
-
-// Nor may the other calls that give one value to many keys, when those keys won't be stored.
-fn verify_keeping_a_large_default() {
-  many = KeySet.of(List.filled_by(size, n => n))
-  large = value_of(:large)
-  for keys in [many, many.complement()] {
-    verify("set_all to a large default", () => {
-      var map = DefaultMap<Int, List<F64>>.of(large, [(0, []), (-1, [])])
-      map.set_all(keys, large)
-      map.exceptions.keys() == [if keys.has(0) { -1 } else { 0 }]
-    })
-  }
-
-  verify("flatten a layer that gives a large default to all but many keys", () => {
-    var stack = Stack.new(DefaultMap<Int, List<F64>>.of(large, [(0, []), (-1, [])]))
-    stack.put("most", Layer.new())
-    stack.layer("most").set_all(many.complement(), large)
-    stack.flatten().exceptions.keys() == [0]
-  })
-}
-
 // Returns a stack that's 0 everywhere, under the empty layers "a" and "b".
 fn two_empty_layers() -> Stack<Int, Int> {
   var stack = Stack.new(DefaultMap<Int, Int>.new(0))
@@ -435,8 +374,6 @@ fn main() {
   verify_small_intersections()
   verify_whole_stacks()
   verify_sharing_every_document()
-  verify_changes_with_large_defaults()
-  verify_keeping_a_large_default()
 
   numbers = multiples_of(1)
   evens = multiples_of(2)
