@@ -68,6 +68,15 @@ test "a set says whether its list is what's in or what's out" {
   expect "{KeySet<Text>.everything_except(["a, b"])}" == `everything except ["a, b"]`
 }
 
+test "the empty set and the set of everything print with empty lists" {
+  expect "{KeySet<Text>.empty()}" == "only []"
+  expect "{KeySet<Text>.everything()}" == "everything except []"
+}
+
+test "a set of Ascii keys prints them as text" {
+  expect "{KeySet<Ascii>.of(['a', 'b'])}" == "only ab"
+}
+
 test "a layer's name prints just as a map's text key does" (drawn: Text) {
   name: Text = each(drawn, "[a]", `"]`, `a\b`, "a\nb", "é", "long".repeat(1000))
   printed = "{Decider.layer(name)}"

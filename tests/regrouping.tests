@@ -44,6 +44,17 @@ test "sets can be merged as values" {
   expect visitors.regroup(floor_of, (a, b) => a.union(b)).get(1) == KeySet.everything_except([8])
 }
 
+test "a key that's set to a default of NaN keeps it under a new default, and counts in its group" {
+  nan = 0.0 / 0.0
+  var rates = DefaultMap<Text, F64>.new(nan)
+  rates.set("ann", nan)
+  rates.set_default(1.0)
+  expect rates.get("ann").is_nan() and rates.get("zoe") == 1.0
+
+  totals = rates.regroup(_ => 0, (a, b) => a + b)
+  expect totals.get(0).is_nan() and totals.get(1) == 1.0
+}
+
 data NoGroup {}
 data Collision {}
 

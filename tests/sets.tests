@@ -114,3 +114,15 @@ test "a set can be joined with itself" {
   set = set.symmetric_difference(set)
   expect set.is_empty()
 }
+
+test "shrinking the list of a set that was once large keeps its members" {
+  var set = KeySet.of(List.filled_by(1_000, n => n + 1))
+  for key in 3..=1_000 { set.remove(key) }
+  match edit set {
+    :only(list) => list.shrink_to_fit()
+    :all_except(list) => list.shrink_to_fit()
+  }
+
+  expect set == KeySet.of([1, 2])
+  expect set.complement() == KeySet.everything_except([1, 2])
+}

@@ -19,6 +19,12 @@ fn with_sale() -> Stack<Text, Int> {
   fees
 }
 
+fn with_one_deal() -> Stack<Text, Int> {
+  var fees = Stack.new(DefaultMap<Text, Int>.new(6))
+  fees.put("deals", giving([("ann", 5)]))
+  fees
+}
+
 // Returns the fees of ann, bob, cy and zoe.
 fn values(fees: Stack<Text, Int>) -> List<Int> {
   "ann bob cy zoe".words().map(name => fees.get(name))
@@ -135,6 +141,48 @@ test "a layer that was read stays as it was when the stack is edited" {
   saved = fees.layer("deals")
   fees.layer("deals").clear("bob")
   expect saved == giving([("ann", 5), ("bob", 4)]) and fees.get("bob") == 6
+}
+
+test "a layer that's taken by edit changes the stack, and a copy of it doesn't" {
+  var fees = with_one_deal()
+  edit deals = fees.layer("deals")
+  deals.set("bob", 4)
+  deals.clear("ann")
+
+  var draft = copy deals
+  draft.set("cy", 1)
+  expect draft.get("cy") == 1
+  expect "{fees.flatten()}" == `6 except Map { "bob": 4 }`
+}
+
+test "editing a copy of a stack leaves the original as it was" {
+  fees = with_one_deal()
+  var draft = copy fees
+  draft.base.set_default(7)
+  draft.remove("deals")
+  expect "{draft.flatten()}" == "7 everywhere"
+  expect fees.names() == ["deals"] and "{fees.flatten()}" == `6 except Map { "ann": 5 }`
+}
+
+test "names that differ only in case are different layers" {
+  var fees = with_one_deal()
+  fees.put("Deals", giving([("ann", 2)]))
+  expect fees.names() == ["deals", "Deals"] and fees.get("ann") == 2
+  expect fees.remove("Deals") succeeds
+
+  var message = ""
+  fees.remove("Deals") catch failure { message = "{failure}" }
+  expect message == "no such layer: Deals" and fees.get("ann") == 5
+}
+
+test "a missing layer's long name is cut short in the message, and whole in the failure" {
+  name = "a".repeat(2_000)
+  var fees = with_one_deal(), failures = List<NoSuchLayer>()
+  fees.remove(name) catch failure { failures.push(failure) }
+  expect failures == [NoSuchLayer { name }]
+
+  message = "{failures[0]}"
+  expect message.starts_with("no such layer: ") and message.size < 2_000
 }
 
 test "a layer can override a limit with none" {
