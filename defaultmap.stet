@@ -214,21 +214,33 @@ pub fn DefaultMap.set_all(edit self, keys: KeySet<K>, take value: V) {
 
   claim @default == if keys is :all_except(_) { old value } else { old @default }
 
-  // Asking this once saves copying a large default for each key, only for `set` to drop the copy.
-  is_default = value == @default
   match keys {
-    :only(members) => for key in members {
-      if is_default { @reset(key) } else { @set(key, value) }
-    }
+    // As in `value_to_copy`, a key that isn't stored has the default without a copy of it.
+    :only(members) if value == @default => for key in members { @reset(key) }
+    :only(members) => for key in members { @set(key, value) }
     :all_except(spared) => {
+      has_same_default = value == @default
       var replacement = DefaultMap<K, V>.new(value)
       for key in spared {
-        if not is_default or @exceptions.has(key) { replacement.set(key, @get(key)) }
+        if @value_to_copy(key, has_same_default) is some(kept) { replacement.set(key, kept) }
       }
 
       self = replacement
     }
   }
+}
+
+// Returns a key's value so that it can be given to a new map, or none if there's no need.
+//
+// A new map starts with its default for every key. If that's this map's default too, a key that
+// isn't an exception here has its value there already. Setting it anyway would copy the default and
+// compare it, only to drop the copy. A default may be large, so the caller compares the two just
+// once, for all of the keys. This is inline, since a call for each key made `changes` 10% slower.
+internal inline fn DefaultMap.value_to_copy(self, key: K, has_same_default: Bool) -> read V? {
+  from self
+
+  if @exceptions.get(key) is some(value) { return some(value) }
+  if has_same_default { none } else { some(@default) }
 }
 
 // Gives each key in a set what `change` makes of its value, and leaves the other keys' values

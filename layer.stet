@@ -25,6 +25,9 @@ pub fn Layer.changes(before: DefaultMap<K, V>, after: DefaultMap<K, V>) -> Layer
 
   // `combine` would copy the new default for each key that goes to it, only to drop the copy.
   var overrides = DefaultMap<K, V?>.new(override_for(before.default, after.default))
+
+  // If the defaults differ, the layer starts by giving every key the one in `after`.
+  gives_new_default = overrides.default is not none
   for key, was in before.exceptions {
     invariant every done: K {
       overrides.get(done)
@@ -35,12 +38,11 @@ pub fn Layer.changes(before: DefaultMap<K, V>, after: DefaultMap<K, V>) -> Layer
         }
     }
 
-    if after.exceptions.get(key) is some(now) {
-      overrides.set(key, override_for(was, now))
-    } else if was == after.default {
-      overrides.set(key, none)
-    } else if overrides.default is none {
-      overrides.set(key, some(after.default))
+    match after.value_to_copy(key, has_same_default: gives_new_default) {
+      some(now) => overrides.set(key, override_for(was, now))
+
+      // The layer already gives this key the new default, which is right unless it had that before.
+      none => if was == after.default { overrides.set(key, none) }
     }
   }
 
@@ -130,12 +132,14 @@ internal fn Layer.lay_over(self, edit map: DefaultMap<K, V>) {
       if override is some(value) { map.set(key, value) }
     }
     some(default) => {
-      is_same_default = default == map.default
+      has_same_default = default == map.default
       var replacement = DefaultMap<K, V>.new(default)
       for key, override in @overrides.exceptions {
-        // A key that keeps the default won't be stored, so a large one isn't copied for it.
-        if is_same_default and override is none and not map.exceptions.has(key) { continue }
-        replacement.set(key, override else map.get(key))
+        if override is some(value) {
+          replacement.set(key, value)
+        } else if map.value_to_copy(key, has_same_default) is some(kept) {
+          replacement.set(key, kept)
+        }
       }
 
       map = replacement
