@@ -1,7 +1,8 @@
 // A map with named layers of overrides above it.
 
-import ./defaultmap { DefaultMap, KeySet, as_in_a_map }
+import ./defaultmap { DefaultMap, KeySet }
 import ./layer { Layer }
+import ./quoting { as_in_a_map }
 
 // A key has its value from the highest layer that covers it, or else from the base.
 //

@@ -30,7 +30,7 @@ awk '/^pub (type|data) / && $3 !~ /^(Layer|Stack)</ {
   type = $3
   if (sub(/<.*/, "", type)) { type = type ($0 ~ /, V:/ ? "<Text, Text>" : "<Text>") }
   print "pub fn show_" NR "(value: defaultmap." type ") -> Text { \"{value}\" }"
-}' "$package/defaultmap.stet" >> printable.stet
+}' "$package/defaultmap.stet" "$package/map.stet" >> printable.stet
 stet check printable.stet
 
 # A missing layer that isn't handled stops the program, with a message that names it.
