@@ -39,45 +39,53 @@ fn DefaultMap.update_only<K, V, E>(edit self, members: Set<K>, change: fn(V) -> 
     identical(self, old self)
   }
 
-  // Nothing is stored until every call of `change` has succeeded.
-  var changed = Map<K, V>()
+  // First find the new values of the members that are exceptions. They're kept aside, since a later
+  // call of `change` may fail.
+  var pending = Map<K, V>()
   for key in members {
     invariant every done: K {
-      changed.has(done) == (members.has(done) and not _rest.has(done) and @exceptions.has(done))
+      pending.has(done) == (members.has(done) and not _rest.has(done) and @exceptions.has(done))
     }
 
     invariant every done: K {
-      if changed.has(done) { changed[done] == change(@get(done)) }
+      if pending.has(done) { pending[done] == change(@get(done)) }
     }
 
-    if @exceptions.get(key) is some(value) { changed[key] = change(value) }
+    if @exceptions.get(key) is some(old_value) { pending[key] = change(old_value) }
   }
 
+  // Then change the members that have the default, which share one answer. That's the last call of
+  // `change`, so once it has succeeded, the map can be edited.
   with_default = members.filter(key => not @exceptions.has(key))
   if not with_default.is_empty() {
-    value = change(@default)
+    shared_value = change(@default)
     for key in with_default {
       invariant every done: K {
         @get(done)
           == if with_default.has(done) and not _rest.has(done) {
-            value
+            shared_value
           } else {
             (old self).get(done)
           }
       }
 
-      @set(key, value)
+      @set(key, shared_value)
     }
   }
 
-  spec before = self
-  for key, value in changed {
+  // Last, store the values that were kept aside.
+  spec without_pending = self
+  for key, new_value in pending {
     invariant every done: K {
       @get(done)
-        == if changed.has(done) and not _rest.has(done) { changed[done] } else { before.get(done) }
+        == if pending.has(done) and not _rest.has(done) {
+          pending[done]
+        } else {
+          without_pending.get(done)
+        }
     }
 
-    @set(key, value)
+    @set(key, new_value)
   }
 }
 
