@@ -13,7 +13,7 @@ import ./layer
 import ./quoting { as_in_a_map }
 import ./stack
 
-part map, regroup, update_all, laws/totals
+part map, regroup, update_all
 
 // A set that's either finite, or everything except a few keys.
 pub type KeySet<K: Key + Owned + Copy> = key_set.KeySet<K>

@@ -2,10 +2,9 @@
 //
 // A method that takes a function is proved for the functions that it's given here. Each of these
 // looks its answer up in an arbitrary table, so it stands for any rule that a caller could write.
-import ./defaultmap { DefaultMap, KeySet, Layer, NoSuchLayer, Stack }
-import ./stack { same_parts_give_same_values }
+import ./defaultmap { DefaultMap, KeySet, Layer, NoSuchLayer, Stack, group_total }
 
-part laws/calls, laws/failures, laws/stacks
+part laws/calls, laws/failures, laws/stacks, laws/totals
 
 pub type Amounts = DefaultMap<Int, Int>
 pub type PairTable = DefaultMap<(Int, Int), Int>
@@ -52,21 +51,6 @@ pub fn update_any_keys_by_any_rule(edit map: Amounts, keys: KeySet<Int>, rule: A
 
 pub fn regroup_by_any_rule(map: Amounts, groups: Amounts, rule: PairTable, keys: [Int]) -> Amounts {
   map.regroup(key => groups.get(key), (a, b) => rule.get((a, b)), including: keys)
-}
-
-pub fn highest_by_any_grouping(fees: Amounts, groups: Amounts, keys: [Int], group: Int) -> Int {
-  defaultmap.highest_in(fees, keys, group, key => groups.get(key), (a, b) => max(a, b))
-}
-
-// The merge stands for a caller's +, which panics if it overflows.
-pub fn sum_by_any_grouping(fees: Amounts, groups: Amounts, keys: [Int], group: Int) -> Int {
-  defaultmap.sum_in(
-    fees,
-    keys,
-    group,
-    key => groups.get(key),
-    (a, b) => a.checked_add(b) else panic("overflow"),
-  )
 }
 
 pub proof fn complementing_twice_returns_the_original(set: KeySet<Int>) {

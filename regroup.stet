@@ -48,7 +48,7 @@ pub fn DefaultMap.regroup<K, V, G: Key + Owned + Copy, E>(
 }
 
 // Returns the exceptions' keys and the included ones, once each.
-fn DefaultMap.counted_keys(self, including: [K]) -> List<K> {
+internal fn DefaultMap.counted_keys(self, including: [K]) -> List<K> {
   claim every key: K {
     result.has(key) == (@exceptions.has(key) or including.has(key))
   }
@@ -62,7 +62,7 @@ fn DefaultMap.counted_keys(self, including: [K]) -> List<K> {
 
 // The merged values of those of the keys that are in a group, or none if there aren't any. Only
 // claims use it. It isn't a spec function, since that would rule out a merge that may overflow.
-fn group_total<K: Key + Owned + Copy, V: Equal + Owned + Copy, G: Key + Owned + Copy, E>(
+internal fn group_total<K: Key + Owned + Copy, V: Equal + Owned + Copy, G: Key + Owned + Copy, E>(
   map: DefaultMap<K, V>,
   keys: [K],
   group: G,

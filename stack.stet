@@ -186,10 +186,3 @@ pub fn Stack.flatten(self) -> DefaultMap<K, V> {
 
   flat
 }
-
-// A key's value depends on nothing but the base, the names in their order and the layers.
-internal proof fn same_parts_give_same_values(a: Stack<Int, Int>, b: Stack<Int, Int>) {
-  require identical(a.base, b.base) and a.names() == b.names()
-  require every name in a.names() { identical(a.layers.get(name), b.layers.get(name)) }
-  claim every key: Int { a.get(key) == b.get(key) }
-}

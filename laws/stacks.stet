@@ -66,6 +66,14 @@ pub fn a_deal_outlasts_any_defaults(edit fees: Stacked, key: Int, first: Int, se
   fees.base.set_default(second)
 }
 
+// A key's value depends on nothing but the base, the names in their order and the layers. The next
+// law's proof needs this.
+pub proof fn same_parts_give_same_values(a: Stacked, b: Stacked) {
+  require identical(a.base, b.base) and a.names() == b.names()
+  require every name in a.names() { identical(named(a, name), named(b, name)) }
+  claim every key: Int { a.get(key) == b.get(key) }
+}
+
 // Ending a sale gives everyone the fee that they had before it.
 pub fn a_sale_leaves_no_trace(edit fees: Stacked, name: Text, sale: Overrides) {
   require not fees.names().has(name)

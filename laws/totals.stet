@@ -1,13 +1,14 @@
 // What regrouping gives for a maximum and for a sum. regroup's own claim retraces its merges, so
 // these say what the answer is without them.
 //
-// The proofs need regroup's private helpers, so they're here, and proved.stet passes them their
-// functions. Each calls group_total, since a step can only follow a loop that's known to return.
-part of defaultmap
+// Each law takes its functions as parameters, so that its proof can name group_total's loop with
+// them, and the function after it passes them in. Each also calls group_total, since a step can
+// only follow a loop that's known to return.
+part of proved
 
 // No counted key in the group pays more than its highest fee, and one of them does pay that.
-internal fn highest_in<E>(
-  fees: DefaultMap<Int, Int>,
+fn highest_in<E>(
+  fees: Amounts,
   including: [Int],
   group: Int,
   group_of: fn(Int) -> Int fails E,
@@ -37,9 +38,13 @@ internal fn highest_in<E>(
   fees.regroup(group_of, higher, including).get(group)
 }
 
+pub fn highest_by_any_grouping(fees: Amounts, groups: Amounts, keys: [Int], group: Int) -> Int {
+  highest_in(fees, keys, group, key => groups.get(key), (a, b) => max(a, b))
+}
+
 // A group's total is the sum of its counted keys' fees, if it has any.
-internal fn sum_in<E>(
-  fees: DefaultMap<Int, Int>,
+fn sum_in<E>(
+  fees: Amounts,
   including: [Int],
   group: Int,
   group_of: fn(Int) -> Int fails E,
@@ -62,4 +67,15 @@ internal fn sum_in<E>(
   }
 
   fees.regroup(group_of, plus, including).get(group)
+}
+
+// The merge stands for a caller's +, which panics if it overflows.
+pub fn sum_by_any_grouping(fees: Amounts, groups: Amounts, keys: [Int], group: Int) -> Int {
+  sum_in(
+    fees,
+    keys,
+    group,
+    key => groups.get(key),
+    (a, b) => a.checked_add(b) else panic("overflow"),
+  )
 }
