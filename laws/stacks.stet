@@ -1,9 +1,6 @@
 // Laws about layers and stacks, in terms of the calls that a user can make.
 part of proved
 
-pub type Overrides = Layer<Int, Int>
-pub type Stacked = Stack<Int, Int>
-
 // Returns the layer that a user would read under a name, if there is one.
 fn named(stack: Stacked, name: Str) -> Overrides? {
   some(stack.layer(name)) catch _ { none }
@@ -92,14 +89,4 @@ pub fn changes_turn_one_map_into_another(before: Amounts, after: Amounts) -> Amo
   var stack = Stack.new(before)
   stack.put("changes", Layer.changes(before, after))
   stack.flatten()
-}
-
-pub proof fn equal_layers_always_agree(a: Overrides, b: Overrides, key: Int) {
-  claim if a == b { a.get(key) == b.get(key) }
-}
-
-pub proof fn equal_layers_are_those_that_agree(a: Overrides, b: Overrides, spare: Int) {
-  require not a.mentions(spare) and not b.mentions(spare)
-
-  claim (a == b) == every key: Int { a.get(key) == b.get(key) }
 }
