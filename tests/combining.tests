@@ -1,6 +1,5 @@
 import defaultmap { DefaultMap }
-
-fn fees() -> DefaultMap<Text, Int> { DefaultMap.of(5, [("ann", 0), ("bob", 9)]) }
+import ./helpers { DivisionByZero, divide, fees }
 
 test "combining covers keys in both maps, in one and in neither" {
   discounts = DefaultMap<Text, Int>.of(1, [("bob", 2), ("cy", 3)])
@@ -28,16 +27,6 @@ test "merge is called once for the defaults and once for each key that's mention
   expect calls == 4
 }
 
-test "mapping values drops those that become the new default" {
-  is_free = fees().map_values(fee => fee == 0)
-  expect not is_free.default and is_free.exceptions.keys() == ["ann"]
-}
-
-data DivisionByZero {}
-
-fn divide(a: Int, b: Int) -> Int { a.checked_div(b) else fail DivisionByZero {} }
-
-test "the caller's failure is passed on" {
-  expect fees().map_values(fee => divide(90, fee)) fails DivisionByZero {}
+test "combine passes on the failure of its function" {
   expect fees().combine(fees(), divide) fails DivisionByZero {}
 }

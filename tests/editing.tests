@@ -1,6 +1,5 @@
-import defaultmap { DefaultMap }
-
-fn fees() -> DefaultMap<Text, Int> { DefaultMap.of(5, [("ann", 0), ("bob", 9)]) }
+import defaultmap { DefaultMap, KeySet }
+import ./helpers { Refused, fees }
 
 test "a key that was never mentioned has the default" {
   expect fees().get("bob") == 9 and fees().get("zoe") == 5
@@ -32,12 +31,22 @@ test "updating a key that was never mentioned starts from the default" {
   expect map == DefaultMap.of(5, [("zoe", 6), ("bob", 9), ("ann", 0)])
 }
 
-data Refused {}
-
 test "an update that fails changes nothing" {
   var map = fees()
   expect map.update(each("bob", "zoe"), _ => fail Refused {}) fails Refused {}
   expect map == fees()
+}
+
+test "setting a finite set of keys keeps the default" {
+  var map = fees()
+  map.set_all(KeySet<Text>.of(["bob", "cy"]), 1)
+  expect map == DefaultMap.of(5, [("ann", 0), ("bob", 1), ("cy", 1)])
+}
+
+test "setting all but a few keys spares them, even one that had the default" {
+  var map = fees()
+  map.set_all(KeySet<Text>.everything_except(["bob", "cy"]), 9)
+  expect map == DefaultMap.of(9, [("cy", 5)])
 }
 
 test "a new default leaves the exceptions' values alone" {

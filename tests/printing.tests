@@ -1,4 +1,5 @@
-import defaultmap { Decider, DefaultMap, KeySet, NoSuchLayer }
+import defaultmap { Decider, DefaultMap, KeySet, NoSuchLayer, Stack }
+import ./helpers { deciders, giving, with_one_deal, with_sale }
 
 test "a map prints its default and its exceptions" {
   expect "{DefaultMap<Text, Int>.of(5, [("ann", 0)])}" == `5 except Map { "ann": 0 }`
@@ -77,6 +78,21 @@ test "a set of Ascii keys prints them as text" {
   expect "{KeySet<Ascii>.of(['a', 'b'])}" == "only ab"
 }
 
+test "who decides a key prints as the base or as a layer with its name" {
+  fees = with_sale()
+  expect "{fees.decider("ann")}" == `layer("sale")` and "{fees.decider("zoe")}" == `layer("sale")`
+  expect "{fees.decider("bob")}" == `layer("deals")` and "{fees.decider("cy")}" == "base"
+  expect "{deciders(fees)}" == `[layer("sale"), layer("deals"), base, layer("sale")]`
+}
+
+test "a layer named base, or with an empty name, doesn't print as the base" {
+  var fees = Stack.new(DefaultMap<Text, Int>.new(6))
+  fees.put("base", giving([("ann", 1)]))
+  fees.put("", giving([("bob", 2)]))
+  expect "{fees.decider("ann")}" == `layer("base")` and "{fees.decider("bob")}" == `layer("")`
+  expect "{fees.decider("zoe")}" == "base"
+}
+
 test "a layer's name prints just as a map's text key does" (drawn: Text) {
   name: Text = each(drawn, "[a]", `"]`, `a\b`, "a\nb", "é", "long".repeat(1000))
   printed = "{Decider.layer(name)}"
@@ -84,6 +100,21 @@ test "a layer's name prints just as a map's text key does" (drawn: Text) {
 
   quoted = printed.trim_prefix("layer(").trim_suffix(")")
   expect "{DefaultMap.of(0, [(name, 1)])}" == "0 except Map \{ {quoted}: 1 }"
+}
+
+test "each call's failure for a missing layer prints its name" {
+  var fees = with_sale(), failures = List<NoSuchLayer>()
+  fees.remove("promo") catch e { failures.push(e) }
+  _ = fees.layer("promo") catch e { failures.push(e) }
+  fees.layer("promo").set("ann", 0) catch e { failures.push(e) }
+  _ = fees.decided_by("promo") catch e { failures.push(e) }
+
+  expect failures.size == 4
+  for failure in failures {
+    expect "{failure}" == "no such layer: promo" and failure.name == "promo"
+  }
+
+  expect fees.names() == ["deals", "sale"] and fees.get("ann") == 3
 }
 
 test "a missing layer's message gives any name as a log would" (name: Text) {
@@ -96,4 +127,14 @@ test "a missing layer's message makes an odd name plain to see" {
   expect "{NoSuchLayer { name: "promo " }}" == `no such layer: "promo "`
   expect "{NoSuchLayer { name: "été" }}" == `no such layer: "été"`
   expect "{NoSuchLayer { name: "promo\n" }}" == `no such layer: "promo\x0a"`
+}
+
+test "a missing layer's long name is cut short in the message, and whole in the failure" {
+  name = "a".repeat(2_000)
+  var fees = with_one_deal(), failures = List<NoSuchLayer>()
+  fees.remove(name) catch failure { failures.push(failure) }
+  expect failures == [NoSuchLayer { name }]
+
+  message = "{failures[0]}"
+  expect message.starts_with("no such layer: ") and message.size < 2_000
 }

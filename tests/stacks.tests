@@ -1,37 +1,9 @@
-import defaultmap { Decider, DefaultMap, KeySet, Layer, NoSuchLayer, Stack }
-
-fn giving(pairs: [(Text, Int)]) -> Layer<Text, Int> {
-  var layer = Layer<Text, Int>.new()
-  for (key, value) in pairs { layer.set(key, value) }
-  layer
-}
-
-fn with_deals(take base: DefaultMap<Text, Int>) -> Stack<Text, Int> {
-  var fees = Stack.new(base)
-  fees.put("deals", giving([("ann", 5), ("bob", 4)]))
-  fees
-}
-
-fn with_sale() -> Stack<Text, Int> {
-  var fees = with_deals(DefaultMap.of(6, [("cy", 8)]))
-  fees.put("sale", Layer.new())
-  fees.layer("sale").set_all(KeySet.everything_except(["bob", "cy"]), 3)
-  fees
-}
-
-fn with_one_deal() -> Stack<Text, Int> {
-  var fees = Stack.new(DefaultMap<Text, Int>.new(6))
-  fees.put("deals", giving([("ann", 5)]))
-  fees
-}
+import defaultmap { DefaultMap, KeySet, Layer, NoSuchLayer, Stack }
+import ./helpers { deciders, giving, with_deals, with_one_deal, with_sale }
 
 // Returns the fees of ann, bob, cy and zoe.
 fn values(fees: Stack<Text, Int>) -> List<Int> {
   "ann bob cy zoe".words().map(name => fees.get(name))
-}
-
-fn deciders(fees: Stack<Text, Int>) -> List<Decider> {
-  "ann bob cy zoe".words().map(name => fees.decider(name))
 }
 
 test "a new stack is just its base" {
@@ -68,21 +40,6 @@ test "ending a sale brings back the fees beneath it" {
   expect fees.decided_by_base() == KeySet.everything_except(["ann", "bob"])
 }
 
-test "who decides a key prints as the base or as a layer with its name" {
-  fees = with_sale()
-  expect "{fees.decider("ann")}" == `layer("sale")` and "{fees.decider("zoe")}" == `layer("sale")`
-  expect "{fees.decider("bob")}" == `layer("deals")` and "{fees.decider("cy")}" == "base"
-  expect "{deciders(fees)}" == `[layer("sale"), layer("deals"), base, layer("sale")]`
-}
-
-test "a layer named base, or with an empty name, doesn't print as the base" {
-  var fees = Stack.new(DefaultMap<Text, Int>.new(6))
-  fees.put("base", giving([("ann", 1)]))
-  fees.put("", giving([("bob", 2)]))
-  expect "{fees.decider("ann")}" == `layer("base")` and "{fees.decider("bob")}" == `layer("")`
-  expect "{fees.decider("zoe")}" == "base"
-}
-
 test "a layer that's replaced keeps its place" {
   var fees = with_sale()
   fees.put("deals", giving([("ann", 1), ("cy", 2)]))
@@ -101,21 +58,6 @@ test "a name that isn't there fails, and changes nothing" {
   fees.layer("promo").set("ann", 0) catch NoSuchLayer { name } { missing = name }
   expect missing == "promo"
   expect fees.names() == ["deals", "sale"] and values(fees) == [3, 6, 2, 3]
-}
-
-test "each call's failure for a missing layer prints its name" {
-  var fees = with_sale(), failures = List<NoSuchLayer>()
-  fees.remove("promo") catch e { failures.push(e) }
-  _ = fees.layer("promo") catch e { failures.push(e) }
-  fees.layer("promo").set("ann", 0) catch e { failures.push(e) }
-  _ = fees.decided_by("promo") catch e { failures.push(e) }
-
-  expect failures.size == 4
-  for failure in failures {
-    expect "{failure}" == "no such layer: promo" and failure.name == "promo"
-  }
-
-  expect fees.names() == ["deals", "sale"] and fees.get("ann") == 3
 }
 
 test "removing a layer keeps the others in order, and frees its name for the top" {
@@ -173,16 +115,6 @@ test "names that differ only in case are different layers" {
   var message = ""
   fees.remove("Deals") catch failure { message = "{failure}" }
   expect message == "no such layer: Deals" and fees.get("ann") == 5
-}
-
-test "a missing layer's long name is cut short in the message, and whole in the failure" {
-  name = "a".repeat(2_000)
-  var fees = with_one_deal(), failures = List<NoSuchLayer>()
-  fees.remove(name) catch failure { failures.push(failure) }
-  expect failures == [NoSuchLayer { name }]
-
-  message = "{failures[0]}"
-  expect message.starts_with("no such layer: ") and message.size < 2_000
 }
 
 test "a layer can override a limit with none" {

@@ -1,32 +1,34 @@
 import defaultmap { DefaultMap, KeySet, Layer, Stack }
 
-fn fees() -> DefaultMap<Text, Int> { DefaultMap.of(100, [("ann", 50), ("bob", 200)]) }
+// Unlike the fees in helpers.tests, these are large enough to rise by a tenth.
+fn fees_to_raise() -> DefaultMap<Text, Int> { DefaultMap.of(100, [("ann", 50), ("bob", 200)]) }
+
 fn raise(fee: Int) -> Int { fee + fee / 10 }
 
 test "raising a finite set keeps the default" {
-  var map = fees()
+  var map = fees_to_raise()
   map.update_all(KeySet.of(["ann", "cy"]), raise)
   expect map.default == 100 and map.get("zoe") == 100
   expect map.exceptions == Map.of_pairs([("ann", 55), ("bob", 200), ("cy", 110)])
 }
 
 test "raising all but a few keys spares them, even one that had the default" {
-  var map = fees()
+  var map = fees_to_raise()
   map.update_all(KeySet.everything_except(["bob", "cy"]), raise)
   expect map.default == 110 and map.get("zoe") == 110
   expect map.exceptions == Map.of_pairs([("ann", 55), ("bob", 200), ("cy", 100)])
 }
 
 test "raising the empty set changes nothing, and raising everything changes every fee" {
-  var map = fees()
+  var map = fees_to_raise()
   map.update_all(KeySet.empty(), raise)
-  expect map == fees()
+  expect map == fees_to_raise()
   map.update_all(KeySet.everything(), raise)
   expect map == DefaultMap.of(110, [("ann", 55), ("bob", 220)])
 }
 
 test "the set can be the map's own keys that pass a test" {
-  var map = fees()
+  var map = fees_to_raise()
   map.update_all(map.keys_where(fee => fee > 100), fee => fee - 30)
   expect map == DefaultMap.of(100, [("ann", 50), ("bob", 170)])
   map.update_all(map.keys_where(fee => fee < 150), fee => fee + 5)
@@ -34,7 +36,7 @@ test "the set can be the map's own keys that pass a test" {
 }
 
 test "raising a stack's base changes the fee beneath a deal, and not the deal" {
-  var stack = Stack.new(fees())
+  var stack = Stack.new(fees_to_raise())
   stack.put("deals", Layer.new())
   stack.layer("deals").set("ann", 40)
   stack.base.update_all(KeySet.everything_except(["bob"]), raise)
@@ -44,35 +46,35 @@ test "raising a stack's base changes the fee beneath a deal, and not the deal" {
 }
 
 test "a fee that's changed to the default stops being an exception, and isn't changed again" {
-  var map = fees()
+  var map = fees_to_raise()
   map.update_all(KeySet.of(["ann", "cy"]), fee => 2 * fee)
   expect map.exceptions == Map.of_pairs([("bob", 200), ("cy", 200)])
 }
 
 test "a spared fee that the new default meets stops being an exception" {
-  var map = fees()
+  var map = fees_to_raise()
   map.update_all(KeySet.everything_except(["bob"]), fee => 2 * fee)
   expect map.default == 200 and map.exceptions == Map.of_pairs([("ann", 100)])
 }
 
-data Refused { fee: Int }
+data RefusedFee { fee: Int }
 
 fn raise_unless(refused: Int, fee: Int) -> Int {
-  if fee == refused { fail Refused { fee } }
+  if fee == refused { fail RefusedFee { fee } }
   raise(fee)
 }
 
 test "a failure on any fee is passed on, and leaves every fee as it was" {
   keys = each(KeySet<Text>.of(["ann", "cy", "bob"]), KeySet<Text>.everything_except(["dee"]))
   refused = each(50, 100, 200)
-  var map = fees()
-  expect map.update_all(keys, fee => raise_unless(refused, fee)) fails Refused { fee: refused }
-  expect map == fees()
+  var map = fees_to_raise()
+  expect map.update_all(keys, fee => raise_unless(refused, fee)) fails RefusedFee { fee: refused }
+  expect map == fees_to_raise()
 }
 
 test "a fee that no key in the set has can't make the call fail" {
-  var map = fees()
-  map.update_all(KeySet.empty(), fee => fail Refused { fee })
+  var map = fees_to_raise()
+  map.update_all(KeySet.empty(), fee => fail RefusedFee { fee })
   map.update_all(KeySet.of(["ann", "bob"]), fee => raise_unless(100, fee))
   map.update_all(KeySet.everything_except(["bob"]), fee => raise_unless(220, fee))
   expect map == DefaultMap.of(110, [("ann", 60), ("bob", 220)])
