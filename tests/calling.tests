@@ -1,4 +1,5 @@
-// Records what a caller's function is asked. An extra call changes no answer, so only these see it.
+// Records what a caller's function is asked, since an extra call changes no answer. laws/calls.stet
+// proves how many calls there are, or a limit on that, and these also check each one's arguments.
 import defaultmap { DefaultMap, KeySet }
 
 // With so few keys and values, they often collide with each other and with the default.

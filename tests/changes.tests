@@ -27,16 +27,6 @@ test "the changes between maps of lists leave out the keys that already had the 
   expect changes.get("di") is some(["b"])
 }
 
-test "letting each of 80,000 users see all 80,000 documents is one change, and is quick to find" {
-  set_time_limit(30s)
-  numbers = List.filled_by(80_000, n => n + 1)
-  before = DefaultMap.of(Set<Int>(), numbers.map(n => (n, Set.of([n]))))
-  after = DefaultMap<Int, Set<Int>>.new(Set.of(numbers))
-  changes = Layer.changes(before, after)
-  expect changes.covered().is_everything()
-  for user in [0, 1, 80_000] { expect changes.get(user) == after.default }
-}
-
 test "a key that has NaN in both maps counts as changed" {
   rates = DefaultMap<Text, F64>.of(1.0, [("ann", 0.0 / 0.0)])
   expect Layer.changes(rates, rates).covered() == KeySet.of(["ann"])

@@ -17,16 +17,6 @@ test "the two maps and their combination can all hold different types" {
   expect labels == DefaultMap<Text, Text>.of("$5", [("ann", "$0"), ("bob", "€9")])
 }
 
-test "merge is called once for the defaults and once for each key that's mentioned" {
-  var calls = 0
-  _ = fees().combine(DefaultMap<Text, Int>.of(1, [("bob", 2), ("cy", 3)]), (_, _) => {
-    calls += 1
-    0
-  })
-
-  expect calls == 4
-}
-
 test "combine passes on the failure of its function" {
   expect fees().combine(fees(), divide) fails DivisionByZero {}
 }
