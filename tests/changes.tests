@@ -9,7 +9,7 @@ test "the changes between maps with one default cover only the keys that differ"
   for map in [before, after] { expect Layer.changes(map, map).covered().is_empty() }
 }
 
-test "a change of default covers everything except the keys that keep their values" {
+test "the changes to a new default cover everything except the keys that keep their values" {
   before = DefaultMap<Text, Int>.of(5, [("ann", 1), ("bob", 6)])
   after = DefaultMap<Text, Int>.of(6, [("ann", 1), ("cy", 5)])
   var expected = Layer<Text, Int>.new()
@@ -27,12 +27,12 @@ test "the changes between maps of lists leave out the keys that already had the 
   expect changes.get("di") is some(["b"])
 }
 
-test "a key that has NaN in both maps counts as changed" {
+test "the changes cover a key that has NaN in both maps" {
   rates = DefaultMap<Text, F64>.of(1.0, [("ann", 0.0 / 0.0)])
   expect Layer.changes(rates, rates).covered() == KeySet.of(["ann"])
 }
 
-test "a key that goes to a new default of NaN is covered, and isn't made an exception" {
+test "the changes cover a key that goes to a new default of NaN, and don't make it an exception" {
   before = DefaultMap<Text, F64>.of(1.0, [("ann", 2.0)])
   var stack = Stack.new(before)
   stack.put("changes", Layer.changes(before, DefaultMap.new(0.0 / 0.0)))

@@ -6,12 +6,12 @@ test "a key that was never mentioned has the default" {
   expect DefaultMap<(Int, Int), Text>.new("sea").get((3, -4)) == "sea"
 }
 
-test "entries that equal the default aren't stored" {
+test "from_map doesn't store entries that equal the default" {
   map = DefaultMap.from_map(5, Map.of_pairs([(1, 5), (2, 6)]))
   expect map.exceptions == Map.of_pairs([(2, 6)])
 }
 
-test "a repeated key has its last value, even if that's the default" {
+test "a map that's built with a repeated key has its last value, even if that's the default" {
   map = DefaultMap.of(5, [(1, 9), (1, 5), (2, 5), (2, 7)])
   expect map.exceptions == Map.of_pairs([(2, 7)])
 }

@@ -56,7 +56,7 @@ test "set_all doesn't copy a large default for the keys that it leaves with that
   expect map.exceptions.keys() == [if keys.has(0) { -1 } else { 0 }]
 }
 
-test "nor does flatten, under a layer that gives the same value to all but many keys" {
+test "flatten doesn't copy a large default for the keys that a layer leaves with that default" {
   set_time_limit(30s)
   var stack = Stack.new(with_own_values(:large, [0, -1]))
   stack.put("most", Layer.new())

@@ -23,7 +23,7 @@ test "a layer can cover everything except a few keys, and then only a few" {
   expect layer == rebuilt
 }
 
-test "editing a set of keys leaves the others alone" {
+test "editing a set of keys in a layer leaves the others alone" {
   var layer = Layer<Text, Int>.new()
   layer.set_all(KeySet.of(["ann", "bob", "cy"]), 1)
   layer.set_all(KeySet.everything_except(["ann", "dee"]), 2)
@@ -44,14 +44,14 @@ test "overriding a key with none differs from not covering it" {
   expect layer.covered() == KeySet.everything_except(["ann"])
 }
 
-test "like maps, layers that mention every key of a small type can agree without being ==" {
+test "layers that mention every key of a small type can agree without being ==" {
   var listed = Layer<Bool, Int>.new(), unlisted = Layer<Bool, Int>.new()
   listed.set_all(KeySet.of([false, true]), 1)
   unlisted.set_all(KeySet.everything(), 1)
   expect listed != unlisted and not listed.covered().is_everything()
 }
 
-test "like a map, a layer that gives a NaN doesn't equal its copy" {
+test "a layer that gives a NaN doesn't equal its copy" {
   var layer = Layer<Text, F64>.new()
   layer.set("ann", 0.0 / 0.0)
   twin = layer

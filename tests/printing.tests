@@ -6,7 +6,7 @@ test "a map prints its default and its exceptions" {
   expect "{DefaultMap<Text, Int>.new(5)}" == "5 everywhere"
 }
 
-test "a default that's a text or a character is quoted and escaped" {
+test "a default that's a text or a character prints quoted and escaped" {
   expect "{DefaultMap<Text, Text>.of("", [("ann", "gold")])}" == `"" except Map { "ann": "gold" }`
   expect "{DefaultMap<Text, Text>.new("")}" == `"" everywhere`
   expect "{DefaultMap<Text, Text>.new("5")}" == `"5" everywhere`
@@ -16,7 +16,7 @@ test "a default that's a text or a character is quoted and escaped" {
     == `"a\nb" except Map { "ann": "c\nd" }`
 }
 
-test "a default that's a list keeps its brackets" {
+test "a default that's a list prints with its brackets" {
   expect "{DefaultMap<Text, List<Text>>.new(["x"])}" == `["x"] everywhere`
   expect "{DefaultMap<Text, List<Text>>.new([])}" == "[] everywhere"
 }
@@ -56,14 +56,19 @@ test "any text prints the same as a default and as an exception, whatever holds 
   expect_same_in_both_places(DefaultMap<Int, Text>.new(text), DefaultMap<Int, Text>.new(other))
 }
 
-test "so does any character or number" (char: Char, ascii: Ascii, byte: u8, number: F64) {
+test "any character or number prints the same as a default and as an exception" (
+  char: Char,
+  ascii: Ascii,
+  byte: u8,
+  number: F64,
+) {
   expect_same_in_both_places<Char>(char, if char == 'a' { 'b' } else { 'a' })
   expect_same_in_both_places<Ascii>(ascii, if ascii == 0 { 1 } else { 0 })
   expect_same_in_both_places(byte, ~byte)
   expect_same_in_both_places(number, if number == 0.0 { 1.0 } else { 0.0 })
 }
 
-test "a set says whether its list is what's in or what's out" {
+test "a set prints whether its list is what's in or what's out" {
   expect "{KeySet.of([1, 2])}" == "only [1, 2]"
   expect "{KeySet<u8>.of([65])}" == "only [65]"
   expect "{KeySet<Text>.everything_except(["a, b"])}" == `everything except ["a, b"]`

@@ -13,29 +13,29 @@ test "a group that merges to the default isn't stored" {
   expect changes.regroup(floor_of, plus).exceptions.is_empty()
 }
 
-test "a running total that passes through the default isn't lost" {
+test "a group's running total that passes through the default isn't lost" {
   rates = DefaultMap.of(5, [(101, 2), (102, 3), (103, 4)])
   expect rates.regroup(floor_of, plus).get(1) == 9
 }
 
-test "renaming keys keeps their values" {
+test "regrouping each key into a group of its own keeps its value" {
   rates = DefaultMap.of(5, [(1, 2), (2, 9)])
   expect rates.regroup(room => "#{room}", max) == DefaultMap.of(5, [("#1", 2), ("#2", 9)])
 }
 
-test "a key that has the default counts only if it's included" {
+test "a key that has the default counts in its group only if it's included" {
   rates = DefaultMap.of(5, [(101, 9)])
   expect rates.regroup(floor_of, min).get(1) == 9
   expect rates.regroup(floor_of, min, including: [102]).get(1) == 5
 }
 
-test "a key counts once, even if it's included twice or is also an exception" {
+test "a key counts once in its group, even if it's included twice or is also an exception" {
   rates = DefaultMap.of(5, [(101, 9), (103, 1)])
   totals = rates.regroup(floor_of, plus, including: [101, 102, 102, 201, 202])
   expect totals == DefaultMap.of(5, [(1, 15), (2, 10)])
 }
 
-test "sets can be merged as values" {
+test "regroup can merge values that are sets" {
   visitors = DefaultMap.of(KeySet<Int>.empty(), [
     (101, KeySet.of([7])),
     (102, KeySet.everything_except([7, 8])),
@@ -58,7 +58,7 @@ test "a key that's set to a default of NaN keeps it under a new default, and cou
 data NoGroup {}
 data Collision {}
 
-test "a failure to group or to merge is passed on" {
+test "regroup passes on a failure to group or to merge" {
   rates = DefaultMap.of(5, [(101, 9), (102, 1)])
   expect rates.regroup(room => if room == 102 { fail NoGroup {} } else { 1 }, plus) fails NoGroup {}
   expect rates.regroup(floor_of, (_, _) => fail Collision {}) fails Collision {}

@@ -32,7 +32,7 @@ test "a complement has just the other keys, and a second one undoes it" {
   expect set.complement().complement() == set
 }
 
-test "adding or removing a key changes only that key" {
+test "adding a key to a set or removing it changes only that key" {
   bits = u8(each(0..16))
   key = each(0..3)
   var set = set_from(bits)
@@ -42,7 +42,7 @@ test "adding or removing a key changes only that key" {
   expect set == set_from(bits & ~(1 << key))
 }
 
-test "the order of a list and its repeats make no difference" {
+test "a set is the same whatever the order of its list, or its repeats" {
   expect KeySet<Text>.of(["b", "a", "b"]) == KeySet<Text>.of(["a", "b"])
 }
 

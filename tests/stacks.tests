@@ -47,7 +47,7 @@ test "a layer that's replaced keeps its place" {
   expect deciders(fees) == [:layer("sale"), :base, :layer("deals"), :layer("sale")]
 }
 
-test "a name that isn't there fails, and changes nothing" {
+test "naming a layer that isn't there fails, and changes nothing" {
   var fees = with_sale()
   fees.put("deals", giving([("ann", 1), ("cy", 2)]))
   expect fees.remove("promo") fails NoSuchLayer { name: "promo" }
@@ -70,7 +70,7 @@ test "removing a layer keeps the others in order, and frees its name for the top
   expect fees.names() == ["b", "c", "d", "a"]
 }
 
-test "an edit can use what the stack holds" {
+test "an edit to a stack can use what the stack holds" {
   var fees = with_sale()
   fees.layer("deals").set("cy", fees.get("cy") - 1)
   fees.layer("sale").clear_all(fees.layer("deals").covered())

@@ -30,7 +30,7 @@ test "a key can be a word that's borrowed from a longer text" {
   expect "bob zoe".words().map(name => fees.get(name)) == [9, 5]
 }
 
-test "every call about one key takes a Str for a Text" (owned: Text) {
+test "a map's and a set's calls about one key take a Str for a Text" (owned: Text) {
   key: Str = owned
   var map = DefaultMap<Text, Int>.new(0), set = KeySet<Text>.empty()
   map.set(key, 1)
@@ -44,7 +44,7 @@ test "every call about one key takes a Str for a Text" (owned: Text) {
   expect map.exceptions.is_empty() and set.is_empty()
 }
 
-test "every call about one key takes a slice for a List" (owned: List<Int>) {
+test "a map's and a set's calls about one key take a slice for a List" (owned: List<Int>) {
   key: [Int] = owned
   var map = DefaultMap<List<Int>, Int>.new(0), set = KeySet<List<Int>>.empty()
   map.set(key, 1)
@@ -58,7 +58,7 @@ test "every call about one key takes a slice for a List" (owned: List<Int>) {
   expect map.exceptions.is_empty() and set.is_empty()
 }
 
-test "layers and stacks take a Str for a Text too" (owned: Text) {
+test "a layer's and a stack's calls about one key take a Str for a Text" (owned: Text) {
   key: Str = owned
   var stack = Stack.new(DefaultMap<Text, Text>.new("base"))
   stack.put(key, Layer.new())

@@ -27,7 +27,7 @@ test "raising the empty set changes nothing, and raising everything changes ever
   expect map == DefaultMap.of(110, [("ann", 55), ("bob", 220)])
 }
 
-test "the set can be the map's own keys that pass a test" {
+test "update_all's set can be the map's own keys that pass a test" {
   var map = fees_to_raise()
   map.update_all(map.keys_where(fee => fee > 100), fee => fee - 30)
   expect map == DefaultMap.of(100, [("ann", 50), ("bob", 170)])
@@ -45,13 +45,13 @@ test "raising a stack's base changes the fee beneath a deal, and not the deal" {
   expect stack.get("ann") == 55
 }
 
-test "a fee that's changed to the default stops being an exception, and isn't changed again" {
+test "a fee that update_all changes to the default stops being an exception, and changes once" {
   var map = fees_to_raise()
   map.update_all(KeySet.of(["ann", "cy"]), fee => 2 * fee)
   expect map.exceptions == Map.of_pairs([("bob", 200), ("cy", 200)])
 }
 
-test "a spared fee that the new default meets stops being an exception" {
+test "a fee that update_all spares and the new default meets stops being an exception" {
   var map = fees_to_raise()
   map.update_all(KeySet.everything_except(["bob"]), fee => 2 * fee)
   expect map.default == 200 and map.exceptions == Map.of_pairs([("ann", 100)])
@@ -64,7 +64,7 @@ fn raise_unless(refused: Int, fee: Int) -> Int {
   raise(fee)
 }
 
-test "a failure on any fee is passed on, and leaves every fee as it was" {
+test "update_all passes on a failure on any fee, and leaves every fee as it was" {
   keys = each(KeySet<Text>.of(["ann", "cy", "bob"]), KeySet<Text>.everything_except(["dee"]))
   refused = each(50, 100, 200)
   var map = fees_to_raise()
@@ -72,7 +72,7 @@ test "a failure on any fee is passed on, and leaves every fee as it was" {
   expect map == fees_to_raise()
 }
 
-test "a fee that no key in the set has can't make the call fail" {
+test "a fee that no key in the set has can't make update_all fail" {
   var map = fees_to_raise()
   map.update_all(KeySet.empty(), fee => fail RefusedFee { fee })
   map.update_all(KeySet.of(["ann", "bob"]), fee => raise_unless(100, fee))
@@ -80,7 +80,7 @@ test "a fee that no key in the set has can't make the call fail" {
   expect map == DefaultMap.of(110, [("ann", 60), ("bob", 220)])
 }
 
-test "a default that's changed to none is still asked about once" {
+test "update_all asks about the default once, even if it's changed to none" {
   var limits = DefaultMap<Text, Int?>.of(10, [("ann", none)]), asked = 0
   limits.update_all(KeySet.of(["ann", "bob", "cy"]), limit => {
     asked += 1
@@ -91,7 +91,7 @@ test "a default that's changed to none is still asked about once" {
   expect asked == 2
 }
 
-test "a NaN default is asked about once, and a spared key keeps it" {
+test "update_all asks about a NaN default once, and a spared key keeps it" {
   var rates = DefaultMap<Text, F64>.new(0.0 / 0.0), asked = 0
   rates.update_all(KeySet.of(["ann", "bob"]), _ => {
     asked += 1
