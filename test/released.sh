@@ -1,14 +1,7 @@
 #!/bin/sh
 # Releases programs that must not panic, in a project that has added the package. A release refuses
 # one that reaches any unproved guard, even in the standard library, where no test would see it.
-set -eu
-
-package=$PWD
-project=$(mktemp -d)
-trap 'rm -rf "$project"' EXIT
-cd "$project"
-stet new . tool empty
-stet add "$package" local/defaultmap
+. test/user_project.sh
 
 # The release prints what the comments beside its prints show.
 cat > joining.stet <<'END'
@@ -33,8 +26,7 @@ fn main() {
 END
 
 stet release joining.stet -o out/joining
-out/joining > printed
-sed -n 's,.*Console\.print.*  // ,,p' joining.stet | diff -u - printed
+expect_shown joining.stet out/joining
 
 # This one makes every call, with several types of key and value.
 cat > every_call.stet <<'END'
