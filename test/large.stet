@@ -8,7 +8,10 @@ const many_layers = 100_000
 // Each check needs about a second at most, and would need many minutes if it took quadratic time.
 const limits = tasks.Limits { cpu: :total(30s) }
 
-fn verify(what: Str, is_right: fn() -> Bool fails NoSuchLayer) {
+// Some checks are also held to this time by the clock, including the time to build their inputs.
+const deadline = 10s
+
+fn verify<E: Copy>(what: Str, is_right: fn() -> Bool fails E) {
   start = Clock.monotonic()
   was_right = tasks.isolated(limits: limits, () => is_right()) catch tasks.StopReport(report) {
     panic("{what} was stopped: {report}")
@@ -16,6 +19,12 @@ fn verify(what: Str, is_right: fn() -> Bool fails NoSuchLayer) {
 
   if not was_right { panic("{what} gave the wrong answer") }
   Console.print("{what}: {(Clock.monotonic() - start).ms()} ms")
+}
+
+fn verify_within_deadline<E: Copy>(what: Str, is_right: fn() -> Bool fails E) {
+  start = Clock.monotonic()
+  verify(what, is_right)
+  if Clock.monotonic() - start >= deadline { panic("{what} didn't finish within {deadline}") }
 }
 
 // Returns a map that has 1 for the first million multiples of `step`, and 0 elsewhere.
@@ -78,27 +87,31 @@ fn joined_key_by_key(
 // A step mustn't copy or walk the running set, whether its list is growing or shrinking.
 fn verify_running_sets() {
   keys = KeySet.of(List.filled_by(size, n => n))
-  for start in [KeySet<Int>.empty(), KeySet<Int>.everything(), keys, keys.complement()] {
-    verify("a running union", () => {
-      joined_key_by_key(start, (set, one) => set.union(one)) == start.union(keys)
-    })
+  verify_running_set("nothing", KeySet.empty(), keys)
+  verify_running_set("everything", KeySet.everything(), keys)
+  verify_running_set("a million keys", keys, keys)
+  verify_running_set("all but a million keys", keys.complement(), keys)
+}
 
-    verify("a running difference", () => {
-      joined_key_by_key(start, (set, one) => set.difference(one)) == start.difference(keys)
-    })
+// `keys` has all of the keys that `joined_key_by_key` goes through.
+fn verify_running_set(name: Str, start: KeySet<Int>, keys: KeySet<Int>) {
+  verify("a running union, from {name}", () => {
+    joined_key_by_key(start, (set, one) => set.union(one)) == start.union(keys)
+  })
 
-    verify("a running symmetric difference", () => {
-      joined_key_by_key(start, (set, one) => set.symmetric_difference(one))
-        == start.symmetric_difference(keys)
-    })
+  verify("a running difference, from {name}", () => {
+    joined_key_by_key(start, (set, one) => set.difference(one)) == start.difference(keys)
+  })
 
-    verify("a running symmetric difference of complements", () => {
-      joined_key_by_key(
-        start,
-        (set, one) => set.complement().symmetric_difference(one.complement()),
-      ) == start.symmetric_difference(keys)
-    })
-  }
+  verify("a running symmetric difference, from {name}", () => {
+    joined_key_by_key(start, (set, one) => set.symmetric_difference(one))
+      == start.symmetric_difference(keys)
+  })
+
+  verify("a running symmetric difference of complements, from {name}", () => {
+    joined_key_by_key(start, (set, one) => set.complement().symmetric_difference(one.complement()))
+      == start.symmetric_difference(keys)
+  })
 }
 
 // The large set mustn't be walked, whichever side it's on.
@@ -168,16 +181,14 @@ fn own_numbers() -> DefaultMap<Int, Int> {
   DefaultMap.of(0, List.filled_by(size, n => (n + 1, n + 1)))
 }
 
+data EvenValue {}
+
 // A finite set mustn't make the call copy or walk the map, even so that a failure can undo it.
 fn verify_updating_sets() {
-  verify("update_all on one key at a time, within 10 seconds", () => {
-    start = Clock.monotonic()
+  verify_within_deadline("update_all on one key at a time", () => {
     var map = own_numbers()
     for key in 1..=size { map.update_all(KeySet.of([key]), value => value + 1) }
-    map.get(1) == 2
-      and map.get(size) == size + 1
-      and map.get(0) == 0
-      and Clock.monotonic() - start < 10s
+    map.get(1) == 2 and map.get(size) == size + 1 and map.get(0) == 0
   })
 
   verify("update_all on a stack's base, with a function that can fail", () => {
@@ -185,7 +196,7 @@ fn verify_updating_sets() {
     stack.base = own_numbers()
     for key in 1..=size {
       stack.base.update_all(KeySet.of([key]), value => {
-        if value % 2 == 0 { fail NoSuchLayer { name: "even" } }
+        if value % 2 == 0 { fail EvenValue {} }
         0
       }) catch _ {
         failures += 1
@@ -230,31 +241,38 @@ fn verify_building() {
   })
 }
 
-fn verify_sets(a: KeySet<Int>, b: KeySet<Int>) {
-  verify("set operations", () => {
-    both = a.intersection(b)
-    just_one = a.symmetric_difference(b)
-    a.union(b).difference(both) == just_one
-      and both.is_subset_of(a)
-      and both.is_disjoint_from(just_one)
-  })
+fn verify_sets(numbers: DefaultMap<Int, Int>, evens: DefaultMap<Int, Int>) {
+  for (a_name, a) in both_kinds_of_set("the numbers", numbers) {
+    for (b_name, b) in both_kinds_of_set("the evens", evens) {
+      verify("set operations on {a_name} and {b_name}", () => {
+        both = a.intersection(b)
+        just_one = a.symmetric_difference(b)
+        a.union(b).difference(both) == just_one
+          and both.is_subset_of(a)
+          and both.is_disjoint_from(just_one)
+      })
+    }
 
-  verify("within", () => {
-    keys = List.filled_by(size, n => 2 * n)
-    a.within(keys) is :only(members) and members.size == size / 2
-  })
+    verify("within, on {a_name}", () => {
+      keys = List.filled_by(size, n => 2 * n)
+      a.within(keys) is :only(members) and members.size == size / 2
+    })
+  }
+}
+
+// Returns the finite set of the keys that have 1 in a map, and its complement, each with a name.
+fn both_kinds_of_set(name: Str, map: DefaultMap<Int, Int>) -> List<(Text, KeySet<Int>)> {
+  [("{name}", map.keys_where(n => n == 1)), ("all but {name}", map.keys_where(n => n == 0))]
 }
 
 fn verify_sharing_every_document() {
-  verify("changes when 80,000 users get all 80,000 documents, within 10 seconds", () => {
-    start = Clock.monotonic()
+  verify_within_deadline("changes when 80,000 users get all 80,000 documents", () => {
     numbers = List.filled_by(80_000, n => n + 1)
     before = DefaultMap.of(Set<Int>(), numbers.map(n => (n, Set.of([n]))))
     after = DefaultMap<Int, Set<Int>>.new(Set.of(numbers))
     changes = Layer.changes(before, after)
     changes.covered().is_everything()
       and [0, 1, 80_000].all(user => changes.get(user) == after.default)
-      and Clock.monotonic() - start < 10s
   })
 }
 
@@ -378,11 +396,5 @@ fn main() {
   numbers = multiples_of(1)
   evens = multiples_of(2)
   verify_maps(numbers, evens)
-
-  // Asking for 1 gives a finite set, and asking for 0 gives its complement.
-  for left in 0..=1 {
-    for right in 0..=1 {
-      verify_sets(numbers.keys_where(n => n == left), evens.keys_where(n => n == right))
-    }
-  }
+  verify_sets(numbers, evens)
 }
